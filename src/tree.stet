@@ -1,5 +1,7 @@
 // Turns the caller's list of marked paths into a tree of files and folders.
 
+import ./names { Names }
+
 pub type Fate = kept | ignored
 
 // The path is relative to the top of the tree, with a slash between names, as in "src/main.c".
@@ -41,6 +43,8 @@ pub type Tree {
   pub readonly entries: List<Entry>,
   // The entry of each of the caller's files, in the caller's order.
   pub readonly file_ids: List<EntryId>,
+  // The entries' names, in which a position is an EntryId.
+  pub readonly names: Names,
 }
 
 pub fn Tree.new(files: [File]) -> Tree fails BadTree {
@@ -60,7 +64,8 @@ pub fn Tree.new(files: [File]) -> Tree fails BadTree {
     if wanted == :kept { entries[parent].wanted = :kept }
   }
 
-  Tree { entries, file_ids }
+  names = Names.new(entries.map(entry => entry.name))
+  Tree { entries, file_ids, names }
 }
 
 // Other spellings, such as "a/../b", are refused because two of them could name the same file.

@@ -1,0 +1,55 @@
+// Trees for tests. They use few names, so that paths often have something in common.
+
+import random
+
+import ./tree { Fate, File }
+
+pub const plain_names: List<Text> = [
+  "a", "b", "a.c", "b.c", "a.o", "b.o", ".o", "a.min.c", "b.min.c", "a.",
+]
+
+pub const odd_names: List<Text> = [
+  "a",
+  "*",
+  "?",
+  "[a]",
+  "a\\",
+  "#a",
+  "!a",
+  "a ",
+  " ",
+  "*.c",
+  "a.*",
+  "b.*",
+  "a.c ",
+  "b.c ",
+  "a\r",
+  "a\n",
+  "é.c",
+  "\u{feff}a",
+  "**",
+]
+
+// Returns up to `count` files. The chance that a file is ignored differs from tree to tree.
+pub fn random_files(edit rng: random.Rng, names: [Text], count: Size) -> List<File> {
+  ignored_share = rng.float()
+  folder_names = rng.sample(names, 3)
+  var files = List<File>()
+  for _ in 0..count {
+    var path = ""
+    for _ in 0..rng.below(4) { path.add("{folder_names[rng.below(folder_names.size)]}/") }
+    path.add(names[rng.below(names.size)])
+    fate: Fate = if rng.chance(ignored_share) { :ignored } else { :kept }
+    if not files.any(file => overlap(file.path, path)) { files.push(File { path, fate }) }
+  }
+
+  files
+}
+
+fn overlap(a: Str, b: Str) -> Bool { "{a}/".starts_with("{b}/") or "{b}/".starts_with("{a}/") }
+
+// Reads a list such as "+a.c -a.o", in which a minus marks a file as ignored.
+pub fn marked(list: Str) -> List<File> {
+  list.words()
+    .map(word => File { path: word[1..], fate: if word[0] == '-' { :ignored } else { :kept } })
+}
