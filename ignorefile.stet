@@ -1,9 +1,79 @@
 // Writes a short gitignore file that excludes exactly the chosen files of a directory tree.
+//
+//     built = ignorefile.build([
+//       File { path: "main.c", fate: :kept },
+//       File { path: "out/main.o", fate: :ignored },
+//     ])
+//     expect built.text == "/out/\n"
 
 pub module
 
-import ./src/tree
+import ./src/drafting { choose_lines }
+import ./src/lines { apply }
+import ./src/tree { Tree }
 
 pub type Fate = tree.Fate
 pub type File = tree.File
 pub type BadTree = tree.BadTree
+
+pub data Line {
+  // This counts from 1.
+  number: Int,
+  text: Text,
+}
+
+// What the ignore file does to one file, and why.
+pub data Decision {
+  path: Text,
+  fate: Fate,
+  // The number of the line that decides, as `git check-ignore -v` reports it. It's none for a file
+  // that's kept because no line matches it.
+  line_number: Int?,
+  // The folder above the file that this line excludes, or none if the line matches the file itself.
+  excluded_folder: Text?,
+}
+
+pub data IgnoreFile {
+  // Each line ends with a line feed.
+  text: Text,
+  lines: List<Line>,
+  // There's one for each file, in the order that the files were given.
+  decisions: List<Decision>,
+}
+
+// Returns a gitignore file for the top of the tree, which ignores just the files that are marked as
+// ignored. The order of the files doesn't affect its text.
+pub fn build(files: [File]) -> IgnoreFile fails BadTree uses nothing {
+  marked = Tree.new(files)
+  chosen = choose_lines(marked)
+  verdicts = apply(marked, chosen)
+  decisions = marked.file_ids.map(id => decision(marked, id, verdicts[id]))
+
+  // A wrong ignore file could leave a file out of a backup unnoticed, so a crash is better.
+  if not agrees(files, decisions) { panic("the chosen lines don't give the marked fates") }
+
+  IgnoreFile {
+    text: chosen.map(line => "{line.text}\n").join(""),
+    lines: List.filled_by(chosen.size, at => Line { number: at + 1, text: chosen[at].text }),
+    decisions,
+  }
+}
+
+fn decision(marked: Tree, id: tree.EntryId, verdict: lines.Verdict) -> Decision {
+  Decision {
+    path: marked.entries[id].path,
+    fate: verdict.fate,
+    line_number: verdict.line.map(position => position + 1),
+    excluded_folder: if verdict.matched == id {
+      none
+    } else {
+      marked.entries[verdict.matched].path
+    },
+  }
+}
+
+fn agrees(files: [File], decisions: [Decision]) -> Bool {
+  decisions.size == files.size and every i, file in files {
+    decisions[i].path == file.path and decisions[i].fate == file.fate
+  }
+}

@@ -1,0 +1,46 @@
+// Applies the lines of an ignore file to a tree, as git does.
+
+import ./patterns { Rule }
+import ./tree { EntryId, Fate, Tree, root }
+
+pub data Line { text: Text, fate: Fate, matches: List<EntryId> }
+
+pub fn Line.of_rule(tree: Tree, rule: Rule) -> Line {
+  Line { text: rule.text(tree), fate: rule.fate, matches: rule.matches(tree) }
+}
+
+// What becomes of an entry, and why.
+pub data Verdict {
+  fate: Fate,
+  // The position of the line that decides. If there's none, the entry is kept.
+  line: Size?,
+  // What that line matches, which is the entry itself or an excluded folder above it.
+  matched: EntryId,
+}
+
+// Returns a verdict for each entry. The last line that matches an entry decides its fate, unless a
+// folder above it is excluded.
+pub fn apply(tree: Tree, lines: [Line]) -> List<Verdict> {
+  var verdicts = List<Verdict>()
+  for id, line in last_matches(tree.entries.size, lines) {
+    parent = tree.entries[id].parent
+    if id != root and verdicts[parent].fate == :ignored {
+      verdicts.push(verdicts[parent])
+    } else {
+      fate = if line is some(position) { lines[position].fate } else { Fate.kept }
+      verdicts.push(Verdict { fate, line, matched: id })
+    }
+  }
+
+  verdicts
+}
+
+// Returns, for each entry, the position of the last line that matches it.
+fn last_matches(entry_count: Size, lines: [Line]) -> List<Size?> {
+  var last = List<Size?>.filled(entry_count, none)
+  for position, line in lines {
+    for id in line.matches { last[id] = position }
+  }
+
+  last
+}
