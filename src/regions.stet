@@ -1,0 +1,104 @@
+// Divides the entries that need a fate into regions, each of which is what one pattern matches.
+//
+// A region can be split in two ways: by folder, as `*.o` is into `/a/*.o` and `/b/*.o`, or by name,
+// as `/a/*` is into `/a/*.c` and `/a/*.o`. Different splits often lead to the same region, which is
+// only stored once.
+
+import ./patterns { Pattern, enclosing }
+import ./tree { EntryId, Tree }
+
+// A position in the list that `divide` returns.
+pub type RegionId = Size
+
+pub data Region { pattern: Pattern, size: Size, contents: Contents }
+
+pub type Contents =
+  // These entries all want the same fate, so they never need more than one line.
+  | alike(List<EntryId>)
+  // The ways to split the region, each of which is a list of smaller regions.
+  | mixed(List<List<RegionId>>)
+
+// Returns the region that holds all the goals, and then those inside it. The goals have to be in
+// order.
+pub fn divide(tree: Tree, goals: [EntryId]) -> List<Region> {
+  require goals.size > 0
+
+  var found = Found {}
+  _ = found.add(tree, copy goals)
+  while found.unsplit.pop() is some((id, ids)) {
+    var splits = List<List<RegionId>>()
+    for parts in take ways_to_split(tree, found.regions[id].pattern, ids) {
+      var split = List<RegionId>()
+      for part in take parts { split.push(found.add(tree, part)) }
+      splits.push(split)
+    }
+
+    found.regions[id].contents = :mixed(splits)
+  }
+
+  take found.regions
+}
+
+type Found {
+  regions: List<Region> = [],
+  ids: Map<Pattern, RegionId> = Map(),
+  // Mixed regions whose splits haven't been filled in yet, with their entries.
+  unsplit: List<(RegionId, List<EntryId>)> = [],
+}
+
+fn Found.add(edit self, tree: Tree, take ids: List<EntryId>) -> RegionId {
+  pattern = enclosing(tree, ids)
+  id = @ids.get_or_insert(pattern, @regions.size)
+  if id < @regions.size { return id }
+
+  size = ids.size
+  wanted = tree.entries[ids[0]].wanted
+  if ids.all(each_id => tree.entries[each_id].wanted == wanted) {
+    @regions.push(Region { pattern, size, contents: :alike(ids) })
+  } else {
+    @regions.push(Region { pattern, size, contents: :mixed([]) })
+    @unsplit.push((id, ids))
+  }
+
+  id
+}
+
+// Two entries differ in folder or in name, so there's at least one way. Splitting by folder comes
+// first so that it wins a tie, as its lines reach less of the tree.
+fn ways_to_split(tree: Tree, pattern: Pattern, ids: [EntryId]) -> List<List<List<EntryId>>> {
+  var ways = List<List<List<EntryId>>>()
+  if pattern.is_any_depth { ways.push(split_by_folder(tree, pattern.folder, ids)) }
+  if tree.names.groups[pattern.group].pattern is not :exact(_) {
+    ways.push(split_by_name(tree, ids))
+  }
+
+  ways
+}
+
+// Returns a part for what's inside each subfolder, and one for what's directly in the folder.
+fn split_by_folder(tree: Tree, folder: EntryId, ids: [EntryId]) -> List<List<EntryId>> {
+  var parts = List<List<EntryId>>(), direct = List<EntryId>(), subfolder_end = 0
+  for id in ids {
+    if tree.entries[id].parent == folder {
+      direct.push(id)
+      continue
+    }
+
+    if id >= subfolder_end {
+      var subfolder = id
+      while tree.entries[subfolder].parent != folder { subfolder = tree.entries[subfolder].parent }
+      subfolder_end = tree.entries[subfolder].end
+      parts.push([])
+    }
+
+    parts[parts.size - 1].push(id)
+  }
+
+  if not direct.is_empty() { parts.push(direct) }
+  parts
+}
+
+fn split_by_name(tree: Tree, ids: [EntryId]) -> List<List<EntryId>> {
+  level = tree.names.shared_levels(ids)
+  ids.group_by(id => tree.names.lineages[id][level]).values()
+}
