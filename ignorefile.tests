@@ -14,6 +14,32 @@ test "a lone file or folder is named by its path" {
   expect written("+a.c -[id]/*.js +[id]/a.js") == `/\[id]/\*.js`
 }
 
+test "a shared extension, name or folder gets one line" {
+  expect written("+a.c -a.o +b/b.c -b/b.o") == "*.o"
+  expect written("+a.js -a.min.js +b/b.js -b/b.min.js") == "*.min.js"
+  expect written("+a/a -a/core +b/b -b/core") == "core"
+  expect written("+a/a -a/cache/1 +b/cache -cache/2") == "cache/"
+  expect written("+a -b/1 -c/2") == "/*/"
+}
+
+test "a line reaches no further than it has to" {
+  expect written("+a/a.c -a/a.o -a/b.o +b/b.c") == "/a/*.o"
+  expect written("+a/a.c -a/a.o +a/b/b.c -a/b/b.o +c.c") == "/a/**/*.o"
+}
+
+test "an exception is used only if it shortens the list" {
+  expect written("-a.log -b.log +keep.log +a.c") == "/a.log /b.log"
+  expect written("-a.log -b.log -c.log +keep.log +a.c") == "/*.log !/keep.log"
+}
+
+test "a folder with a kept file is emptied, and not excluded" {
+  expect written("+a -out/b -out/c -out/d/e +out/keep") == "/out/* !/out/keep"
+}
+
+test "a tree with one kind of kept file lists that kind" {
+  expect written("+a.c -1 -2 +b/b.c -b/3 -b/4 +b/c/c.c -b/c/5 -b/c/6") == "* !*/ !*.c"
+}
+
 test "each decision names its line, and the folder that it excludes" {
   expect build(marked("-out/lib/b +a.c -a.o")).decisions == [
     Decision { path: "out/lib/b", fate: :ignored, line_number: 2, excluded_folder: "out" },

@@ -1,27 +1,22 @@
 // Chooses the lines of an ignore file.
 
 import ./lines { Line }
-import ./patterns { Rule, enclosing }
-import ./tree { Tree, root }
+import ./planner { plan }
+import ./tree { EntryId, Fate, Tree, root }
 
-// Returns a line for each ignored file, or for each whole folder of them.
 pub fn choose_lines(tree: Tree) -> List<Line> {
-  var chosen = List<Line>(), id = root + 1
-  while id < tree.entries.size {
-    entry = tree.entries[id]
-    if entry.wanted == :ignored {
-      rule = Rule {
-        pattern: enclosing(tree, [id]),
-        fate: :ignored,
-        is_for_folders: entry.is_folder,
-      }
+  now = List.filled(tree.entries.size, Fate.kept)
+  plan(tree, goals(tree), now).map(rule => Line.of_rule(tree, rule))
+}
 
-      chosen.push(Line.of_rule(tree, rule))
-      id = entry.end
-    } else {
-      id += 1
-    }
+// Returns the entries that need their wanted fate. A folder of ignored files stands for all of
+// them.
+fn goals(tree: Tree) -> List<EntryId> {
+  var found = List<EntryId>(), id = root + 1
+  while id < tree.entries.size {
+    found.push(id)
+    id = if tree.entries[id].wanted == :ignored { tree.entries[id].end } else { id + 1 }
   }
 
-  chosen
+  found
 }

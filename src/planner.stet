@@ -1,0 +1,190 @@
+// Finds the fewest rules that give some entries their wanted fates, among the lists in which any
+// two rules are either apart or one inside the other.
+//
+// A region may get lines of its own, and is then split into parts, whose later lines make
+// exceptions to them. What a region costs depends only on what the lines around it have done, so
+// that's worked out for each possibility, from the smallest regions up.
+
+import ./patterns { Rule, enclosing }
+import ./regions { Region, RegionId, divide }
+import ./tree { EntryId, Fate, Tree }
+
+// What some lines do to all of a region's files, and to all of its folders. None leaves them as
+// they were. The two can differ, as they do after `*` and `!*/`.
+data Effect { files: Fate?, folders: Fate? }
+
+// A line for files matches folders too, so no effect changes just the files. Those that need fewer
+// or narrower lines come first, so that they win a tie.
+const effects = [
+  Effect { files: none, folders: none },
+  Effect { files: none, folders: :ignored },
+  Effect { files: none, folders: :kept },
+  Effect { files: :ignored, folders: :ignored },
+  Effect { files: :kept, folders: :kept },
+  Effect { files: :ignored, folders: :kept },
+  Effect { files: :kept, folders: :ignored },
+]
+
+// A position in `effects`.
+type EffectId = Int where 0 <= it < effects.size
+
+const no_effect: EffectId = 0
+
+// The lines that have an effect: one for all the entries, and then one for just the folders.
+fn Effect.line_for_all(self) -> Fate? { @files }
+
+fn Effect.line_for_folders(self) -> Fate? {
+  if @folders == @files { none } else { @folders }
+}
+
+fn followed_by(earlier: EffectId, later: EffectId) -> EffectId {
+  combined = Effect {
+    files: effects[later].files else effects[earlier].files,
+    folders: effects[later].folders else effects[earlier].folders,
+  }
+
+  effects.find(combined) else panic("every combination is listed")
+}
+
+// An exception costs slightly more than another line, so it's only used to shorten the list.
+fn line_cost(fate: Fate?) -> Int {
+  match fate {
+    none => 0
+    some(:ignored) => 1 << 32
+    some(:kept) => (1 << 32) + 1
+  }
+}
+
+// The cheapest way to settle a region, after the lines around it have had some effect.
+data Choice {
+  cost: Int = 0,
+  // A mixed region gets the lines for this effect, and then those for the parts of this split.
+  own_effect: EffectId = no_effect,
+  split: Size = 0,
+}
+
+type Choices = [Choice; effects.size]
+
+// Returns rules that give each goal its wanted fate, if they follow lines that gave each entry its
+// fate in `now`. They may do anything to other entries. The goals have to be in order.
+pub fn plan(tree: Tree, goals: [EntryId], now: [Fate]) -> List<Rule> {
+  if goals.all(id => now[id] == tree.entries[id].wanted) { return [] }
+
+  var planner = Planner { tree, now, regions: divide(tree, goals), choices: [] }
+  planner.choose_all()
+  planner.rules()
+}
+
+type Planner { tree: read Tree, now: [Fate], regions: List<Region>, choices: List<Choices> }
+
+fn Planner.choose_all(edit self) {
+  @choices = List.filled(@regions.size, [Choice {}; effects.size])
+  var smallest_first = List.filled_by(@regions.size, id => id)
+  smallest_first.sort_by_int(id => @regions[id].size)
+  for id in smallest_first {
+    @choices[id] = match @regions[id].contents {
+      :alike(ids) => @choose_for_alike(ids)
+      :mixed(splits) => @choose_for_mixed(splits)
+    }
+  }
+}
+
+fn Planner.choose_for_alike(self, ids: [EntryId]) -> Choices {
+  var choices = [Choice {}; effects.size]
+  for around in 0..effects.size {
+    if ids.any(id => @is_wrong(id, around)) {
+      choices[around].cost = line_cost(@tree.entries[ids[0]].wanted)
+    }
+  }
+
+  choices
+}
+
+fn Planner.is_wrong(self, id: EntryId, around: EffectId) -> Bool {
+  entry = @tree.entries[id]
+  given = if entry.is_folder { effects[around].folders } else { effects[around].files }
+  (given else @now[id]) != entry.wanted
+}
+
+fn Planner.choose_for_mixed(self, splits: [List<RegionId>]) -> Choices {
+  var without_lines = [Choice {}; effects.size]
+  for around in 0..effects.size {
+    for split, parts in splits {
+      cost = parts.sum(part => @choices[part][around].cost)
+      if split == 0 or cost < without_lines[around].cost {
+        without_lines[around] = Choice { cost, split }
+      }
+    }
+  }
+
+  var choices = without_lines
+  for around in 0..effects.size {
+    for own_effect, effect in effects {
+      rest = without_lines[followed_by(around, own_effect)]
+      cost = line_cost(effect.line_for_all()) + line_cost(effect.line_for_folders()) + rest.cost
+      if cost < choices[around].cost { choices[around] = Choice { ..rest, cost, own_effect } }
+    }
+  }
+
+  choices
+}
+
+// A region's own rules, and the regions that are left to settle after them.
+data Block { rules: List<Rule>, parts: List<RegionId> = [], effect: EffectId = no_effect }
+
+// Follows the choices from the top, and puts each rule's exceptions right after it.
+fn Planner.rules(self) -> List<Rule> {
+  var rules = List<Rule>(), pending: List<Block> = [Block { rules: [], parts: [0] }]
+  while pending.pop() is some(block) {
+    rules.extend(block.rules)
+
+    // These don't overlap, so they can go in the order that reads best.
+    var inner = @blocks_in(block.parts, block.effect)
+    inner.sort_by(next => (not next.rules[0].pattern.is_tree_wide(), next.rules[0].text(@tree)))
+    inner.reverse()
+    pending.append(inner)
+  }
+
+  rules
+}
+
+// Returns the outermost blocks in these regions that have any rules.
+fn Planner.blocks_in(self, parts: [RegionId], around: EffectId) -> List<Block> {
+  var blocks = List<Block>(), pending = copy parts
+  while pending.pop() is some(id) {
+    if @choices[id][around].cost == 0 { continue }
+    block = @block_for(id, around)
+    if block.rules.is_empty() { pending.extend(block.parts) } else { blocks.push(block) }
+  }
+
+  blocks
+}
+
+fn Planner.block_for(self, id: RegionId, around: EffectId) -> Block {
+  Region { pattern, contents, .. } = @regions[id]
+  match contents {
+    :alike(ids) => Block { rules: [@rule_for(ids.filter(entry => @is_wrong(entry, around)))] }
+    :mixed(splits) => {
+      Choice { own_effect, split, .. } = @choices[id][around]
+      var rules = List<Rule>()
+      if effects[own_effect].line_for_all() is some(fate) {
+        rules.push(Rule { pattern, fate, is_for_folders: false })
+      }
+
+      if effects[own_effect].line_for_folders() is some(fate) {
+        rules.push(Rule { pattern, fate, is_for_folders: true })
+      }
+
+      Block { rules, parts: splits[split], effect: followed_by(around, own_effect) }
+    }
+  }
+}
+
+// Returns the narrowest rule for some entries that all want the same fate.
+fn Planner.rule_for(self, ids: [EntryId]) -> Rule {
+  Rule {
+    pattern: enclosing(@tree, ids),
+    fate: @tree.entries[ids[0]].wanted,
+    is_for_folders: ids.all(id => @tree.entries[id].is_folder),
+  }
+}
