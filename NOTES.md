@@ -5,6 +5,8 @@
   output is one gitignore file for the top of the tree, matched with case.
 - **What if a pattern that must stay contradicts a mark?** The spec asks for both, so the line stays
   and a later line overrules it. The other reading, to refuse the tree, wasn't taken.
+- **Where do those patterns go?** After the package's own lines, so that they also hold for files
+  that are added later. Only the lines that overrule them come after them.
 - **How short is "short"?** The shortest list is too costly to find in general, so it isn't promised.
 
 ## Rules that must always hold

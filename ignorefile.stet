@@ -10,16 +10,20 @@ pub module
 
 import ./src/drafting { choose_lines }
 import ./src/lines { apply }
+import ./src/required { required_lines }
 import ./src/tree { Tree }
 
 pub type Fate = tree.Fate
 pub type File = tree.File
 pub type BadTree = tree.BadTree
+pub type BadPattern = required.BadPattern
 
 pub data Line {
   // This counts from 1.
   number: Int,
   text: Text,
+  // Whether it's one of the patterns that had to stay.
+  is_required: Bool,
 }
 
 // What the ignore file does to one file, and why.
@@ -43,9 +47,13 @@ pub data IgnoreFile {
 
 // Returns a gitignore file for the top of the tree, which ignores just the files that are marked as
 // ignored. The order of the files doesn't affect its text.
-pub fn build(files: [File]) -> IgnoreFile fails BadTree uses nothing {
+//
+// Each of `must_stay` becomes a line, unchanged and in order, and may be a comment or blank. Where
+// one contradicts a file's mark, a later line overrules it.
+pub fn build(files: [File], must_stay: [Str] = []) -> IgnoreFile fails BadTree | BadPattern
+    uses nothing {
   marked = Tree.new(files)
-  chosen = choose_lines(marked)
+  chosen = choose_lines(marked, required_lines(marked, must_stay))
   verdicts = apply(marked, chosen)
   decisions = marked.file_ids.map(id => decision(marked, id, verdicts[id]))
 
@@ -54,7 +62,9 @@ pub fn build(files: [File]) -> IgnoreFile fails BadTree uses nothing {
 
   IgnoreFile {
     text: chosen.map(line => "{line.text}\n").join(""),
-    lines: List.filled_by(chosen.size, at => Line { number: at + 1, text: chosen[at].text }),
+    lines: List.filled_by(chosen.size, at => {
+      Line { number: at + 1, text: chosen[at].text, is_required: chosen[at].rule is none }
+    }),
     decisions,
   }
 }

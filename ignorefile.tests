@@ -1,7 +1,9 @@
 import ./src/samples { marked }
 
 // Returns the lines for a list of marked files, with spaces between them.
-fn written(list: Str) -> Text { build(marked(list)).text.lines().join(" ") }
+fn written(list: Str, must_stay: [Str] = []) -> Text {
+  build(marked(list), must_stay).text.lines().join(" ")
+}
 
 test "a tree with nothing to ignore gets an empty file" {
   expect build([]) == IgnoreFile { text: "", lines: [], decisions: [] }
@@ -38,6 +40,36 @@ test "a folder with a kept file is emptied, and not excluded" {
 
 test "a tree with one kind of kept file lists that kind" {
   expect written("+a.c -1 -2 +b/b.c -b/3 -b/4 +b/c/c.c -b/c/5 -b/c/6") == "* !*/ !*.c"
+}
+
+test "required lines stay as they are, even if they match nothing" {
+  expect build(marked("+a -b"), ["# Secrets", "", "*.key  ", "["]).text
+    == "/b\n# Secrets\n\n*.key  \n[\n"
+}
+
+test "required lines do the work that they can" {
+  expect written("+a.c -a.o -obj/b.o", ["*.[oa]"]) == "*.[oa]"
+  expect written("+a -log/1 -log/2 +log/.keep", ["!.keep"]) == "/log/* !.keep"
+}
+
+test "a mark overrules a required line" {
+  expect written("+keep.log -a.log", ["*.log"]) == "*.log !/keep.log"
+  expect written("+a.md -b.md", ["!*.md"]) == "!*.md /b.md"
+  expect written("+a/1.log +a/b/2.log -3.log", ["*.log"]) == "*.log !/a/**/*.log"
+}
+
+test "a correction doesn't undo required lines wholesale" {
+  expect written("+a.log +b.tmp", ["*.log", "*.tmp", ".env"]) == "*.log *.tmp .env !/a.log !/b.tmp"
+  expect written("+a/1.key +b/2.key", ["*.key"]) == "*.key !/a/1.key !/b/2.key"
+}
+
+test "a folder that a required line excludes is brought back for a kept file" {
+  expect written("+a -out/b +out/keep", ["out/", "!out/keep"]) == "/out/b out/ !out/keep !/out/"
+}
+
+test "a required pattern has to be one line" {
+  pattern = each("a\nb", "a\r", "a\0", "\u{feff}a")
+  expect build([], [pattern]) fails BadPattern { pattern }
 }
 
 test "each decision names its line, and the folder that it excludes" {

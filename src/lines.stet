@@ -3,10 +3,16 @@
 import ./patterns { Rule }
 import ./tree { EntryId, Fate, Tree, root }
 
-pub data Line { text: Text, fate: Fate, matches: List<EntryId> }
+pub data Line {
+  text: Text,
+  fate: Fate,
+  matches: List<EntryId>,
+  // The rule that the line was written from. A line that must stay has none.
+  rule: Rule? = none,
+}
 
 pub fn Line.of_rule(tree: Tree, rule: Rule) -> Line {
-  Line { text: rule.text(tree), fate: rule.fate, matches: rule.matches(tree) }
+  Line { text: rule.text(tree), fate: rule.fate, matches: rule.matches(tree), rule }
 }
 
 // What becomes of an entry, and why.
@@ -33,6 +39,11 @@ pub fn apply(tree: Tree, lines: [Line]) -> List<Verdict> {
   }
 
   verdicts
+}
+
+// Returns the fate that these lines give each entry itself, whatever happens to its folders.
+pub fn own_fates(tree: Tree, lines: [Line]) -> List<Fate?> {
+  last_matches(tree.entries.size, lines).map(last => last.map(position => lines[position].fate))
 }
 
 // Returns, for each entry, the position of the last line that matches it.

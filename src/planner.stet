@@ -5,8 +5,8 @@
 // exceptions to them. What a region costs depends only on what the lines around it have done, so
 // that's worked out for each possibility, from the smallest regions up.
 
-import ./patterns { Rule, enclosing }
-import ./regions { Region, RegionId, divide }
+import ./patterns { Pattern, Rule, enclosing }
+import ./regions { Region, RegionId, Style, divide }
 import ./tree { EntryId, Fate, Tree }
 
 // What some lines do to all of a region's files, and to all of its folders. None leaves them as
@@ -67,15 +67,21 @@ type Choices = [Choice; effects.size]
 
 // Returns rules that give each goal its wanted fate, if they follow lines that gave each entry its
 // fate in `now`. They may do anything to other entries. The goals have to be in order.
-pub fn plan(tree: Tree, goals: [EntryId], now: [Fate]) -> List<Rule> {
+pub fn plan(tree: Tree, goals: [EntryId], now: [Fate], style: Style) -> List<Rule> {
   if goals.all(id => now[id] == tree.entries[id].wanted) { return [] }
 
-  var planner = Planner { tree, now, regions: divide(tree, goals), choices: [] }
+  var planner = Planner { tree, now, style, regions: divide(tree, goals, style), choices: [] }
   planner.choose_all()
   planner.rules()
 }
 
-type Planner { tree: read Tree, now: [Fate], regions: List<Region>, choices: List<Choices> }
+type Planner {
+  tree: read Tree,
+  now: [Fate],
+  style: Style,
+  regions: List<Region>,
+  choices: List<Choices>,
+}
 
 fn Planner.choose_all(edit self) {
   @choices = List.filled(@regions.size, [Choice {}; effects.size])
@@ -84,7 +90,7 @@ fn Planner.choose_all(edit self) {
   for id in smallest_first {
     @choices[id] = match @regions[id].contents {
       :alike(ids) => @choose_for_alike(ids)
-      :mixed(splits) => @choose_for_mixed(splits)
+      :mixed(splits) => @choose_for_mixed(@regions[id].pattern, splits)
     }
   }
 }
@@ -106,7 +112,7 @@ fn Planner.is_wrong(self, id: EntryId, around: EffectId) -> Bool {
   (given else @now[id]) != entry.wanted
 }
 
-fn Planner.choose_for_mixed(self, splits: [List<RegionId>]) -> Choices {
+fn Planner.choose_for_mixed(self, pattern: Pattern, splits: [List<RegionId>]) -> Choices {
   var without_lines = [Choice {}; effects.size]
   for around in 0..effects.size {
     for split, parts in splits {
@@ -116,6 +122,8 @@ fn Planner.choose_for_mixed(self, splits: [List<RegionId>]) -> Choices {
       }
     }
   }
+
+  if not @style.allows(pattern) { return without_lines }
 
   var choices = without_lines
   for around in 0..effects.size {

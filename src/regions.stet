@@ -4,8 +4,20 @@
 // as `/a/*` is into `/a/*.c` and `/a/*.o`. Different splits often lead to the same region, which is
 // only stored once.
 
+import ./names { all_names }
 import ./patterns { Pattern, enclosing }
 import ./tree { EntryId, Tree }
+
+// Which lists of rules to consider.
+pub type Style =
+  | any_rule
+  // Each rule has to name both a place and an extension or a name. So a correction such as `!*.key`
+  // or `!/*` is never written, which would undo required lines wholesale.
+  | narrow_rules
+
+pub fn Style.allows(self, pattern: Pattern) -> Bool {
+  self != :narrow_rules or (pattern.group != all_names and not pattern.is_tree_wide())
+}
 
 // A position in the list that `divide` returns.
 pub type RegionId = Size
@@ -13,17 +25,17 @@ pub type RegionId = Size
 pub data Region { pattern: Pattern, size: Size, contents: Contents }
 
 pub type Contents =
-  // These entries all want the same fate, so they never need more than one line.
+  // These entries all want the same fate, and one line may give it to them.
   | alike(List<EntryId>)
   // The ways to split the region, each of which is a list of smaller regions.
   | mixed(List<List<RegionId>>)
 
 // Returns the region that holds all the goals, and then those inside it. The goals have to be in
 // order.
-pub fn divide(tree: Tree, goals: [EntryId]) -> List<Region> {
+pub fn divide(tree: Tree, goals: [EntryId], style: Style) -> List<Region> {
   require goals.size > 0
 
-  var found = Found {}
+  var found = Found { style }
   _ = found.add(tree, copy goals)
   while found.unsplit.pop() is some((id, ids)) {
     var splits = List<List<RegionId>>()
@@ -40,6 +52,7 @@ pub fn divide(tree: Tree, goals: [EntryId]) -> List<Region> {
 }
 
 type Found {
+  style: Style,
   regions: List<Region> = [],
   ids: Map<Pattern, RegionId> = Map(),
   // Mixed regions whose splits haven't been filled in yet, with their entries.
@@ -53,7 +66,7 @@ fn Found.add(edit self, tree: Tree, take ids: List<EntryId>) -> RegionId {
 
   size = ids.size
   wanted = tree.entries[ids[0]].wanted
-  if ids.all(each_id => tree.entries[each_id].wanted == wanted) {
+  if @style.allows(pattern) and ids.all(each_id => tree.entries[each_id].wanted == wanted) {
     @regions.push(Region { pattern, size, contents: :alike(ids) })
   } else {
     @regions.push(Region { pattern, size, contents: :mixed([]) })

@@ -10,12 +10,15 @@ fn entries_in(regions: [Region], id: RegionId) -> List<EntryId> {
   }
 }
 
-test "a region is all that its pattern matches, and each split divides it" (seed: u32) {
+test "a region is all that its pattern matches, and each split divides it" (
+  seed: u32,
+  style: Style,
+) {
   var rng = random.new(seed)
   files = random_files(edit rng, plain_names, 30)
   tree = Tree.new(files)
   goals = tree.file_ids.sorted()
-  regions = divide(tree, goals)
+  regions = divide(tree, goals, style)
   expect entries_in(regions, 0) == goals
   for id, region in regions {
     inside = entries_in(regions, id)

@@ -1,7 +1,7 @@
 // Tries the rules in NOTES.md on random trees.
 
 import glob
-import ignorefile { File, IgnoreFile, build }
+import ignorefile { File, build }
 import random
 
 import ../src/samples { odd_names, plain_names, random_files }
@@ -12,27 +12,48 @@ fn any_files(edit rng: random.Rng) -> List<File> {
   random_files(edit rng, if rng.chance(0.7) { plain_names } else { odd_names }, count)
 }
 
+const patterns: List<Text> = [
+  "*.o", "!*.o", "*.c", "!a.*", "a", "!a", "a/", "!b/", "/a", "/b/*", "!/a/*", "*", "!*/", "!*",
+  "a/**", "!b/**", "**/a/b", "?.[co]", "a.c ", "# a", "", "[", "!",
+]
+
+fn any_required(edit rng: random.Rng) -> List<Str> {
+  var required = List<Str>()
+  for _ in 0..rng.below(2) * rng.below(6) { required.push(patterns[rng.below(patterns.size)]) }
+  required
+}
+
 fn is_exact(text: Str, files: [File]) -> Bool {
   rules = glob.parse_gitignore(text)
   files.all(file => rules.ignores(file.path, false) == (file.fate == :ignored))
 }
 
-fn check_rules(files: [File], built: IgnoreFile) {
+fn check_rules(files: [File], required: [Str]) {
+  built = build(files, required)
   expect is_exact(built.text, files)
   expect built.decisions == model.decisions(built.text.lines(), files)
   expect built.lines.map(line => line.text[..]) == built.text.lines()
   expect every at, line in built.lines { line.number == at + 1 }
+  expect built.lines.filter(line => line.is_required).map(line => line.text[..]) == required
 }
 
 test "the text ignores just the marked files, by the lines that are reported" (seed: u32) {
   var rng = random.new(seed)
   files = any_files(edit rng)
-  check_rules(files, build(files))
+  check_rules(files, any_required(edit rng))
 }
 
 test "the order of the files doesn't change the text" (seed: u32) {
   var rng = random.new(seed), files = any_files(edit rng)
-  text = build(files).text
+  required = any_required(edit rng)
+  text = build(files, required).text
   rng.shuffle(edit files)
-  expect build(files).text == text
+  expect build(files, required).text == text
+}
+
+test "nothing is added to required lines that are already exact" (seed: u32) {
+  var rng = random.new(seed)
+  files = any_files(edit rng)
+  text = build(files, any_required(edit rng)).text
+  expect build(files, text.lines()).text == text
 }
