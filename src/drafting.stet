@@ -5,6 +5,7 @@
 
 import ./lines { Line, own_fates }
 import ./planner { plan }
+import ./pruning { without_needless_lines }
 import ./regions { Style }
 import ./tree { EntryId, Fate, Tree, root }
 
@@ -13,7 +14,8 @@ pub fn choose_lines(tree: Tree, required: [Line]) -> List<Line> {
   settled = own_fates(tree, ending)
   now = settled.map(fate => fate else :kept)
   is_covered = covered_folders(tree, now)
-  plan_lines(tree, goals(tree, settled, id => is_covered[id]), now, :any_rule) + ending
+  beginning = plan_lines(tree, goals(tree, settled, id => is_covered[id]), now, :any_rule)
+  without_needless_lines(tree, beginning + ending)
 }
 
 fn corrections(tree: Tree, required: [Line]) -> List<Line> {

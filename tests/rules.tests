@@ -35,9 +35,15 @@ fn check_rules(files: [File], required: [Str]) {
   expect built.lines.map(line => line.text[..]) == built.text.lines()
   expect every at, line in built.lines { line.number == at + 1 }
   expect built.lines.filter(line => line.is_required).map(line => line.text[..]) == required
+  for at, line in built.lines {
+    others = built.lines.filter(other => other.number != at + 1).map(other => other.text)
+    expect line.is_required or not is_exact(others.join("\n"), files)
+  }
 }
 
-test "the text ignores just the marked files, by the lines that are reported" (seed: u32) {
+test "the text ignores just the marked files, by the reported lines, with none to spare" (
+  seed: u32,
+) {
   var rng = random.new(seed)
   files = any_files(edit rng)
   check_rules(files, any_required(edit rng))

@@ -1,0 +1,92 @@
+// Removes the lines that an ignore file doesn't need.
+
+import ./lines { Line }
+import ./tree { EntryId, Tree, root }
+
+// The lines have to give every file its marked fate, and those that are returned still do. Required
+// lines are never removed.
+pub fn without_needless_lines(tree: Tree, take lines: List<Line>) -> List<Line> {
+  var trial = Trial.new(tree, lines)
+
+  // Removing a line can leave its exceptions with nothing to do, and the other way around.
+  while trial.remove_needless() {}
+
+  is_removed = take trial.is_removed
+  var needed = List<Line>()
+  for position, line in take lines {
+    if not is_removed[position] { needed.push(line) }
+  }
+
+  needed
+}
+
+type Trial {
+  tree: read Tree,
+  lines: [Line],
+  // For each entry, the positions of the lines that match it.
+  matching: List<List<Size>>,
+  is_removed: List<Bool>,
+}
+
+fn Trial.new(tree: Tree, lines: [Line]) -> Trial {
+  var matching = List<List<Size>>.filled(tree.entries.size, [])
+  for position, line in lines {
+    for id in line.matches { matching[id].push(position) }
+  }
+
+  Trial { tree, lines, matching, is_removed: List.filled(lines.size, false) }
+}
+
+// Tries leaving out each line, and returns whether any could go.
+fn Trial.remove_needless(edit self) -> Bool {
+  var has_removed = false
+  for position in 0..@lines.size {
+    if @is_removed[position] or @lines[position].rule is none { continue }
+
+    @is_removed[position] = true
+    is_needless = @lines[position].matches.all(id => @is_right(id))
+    @is_removed[position] = is_needless
+    if is_needless { has_removed = true }
+  }
+
+  has_removed
+}
+
+fn Trial.is_right(self, id: EntryId) -> Bool {
+  match @tree.entries[id].wanted {
+    :kept => not @is_ignored(id)
+    :ignored => @is_in_excluded_folder(id) or @has_only_ignored_files(id)
+  }
+}
+
+// Whether the last line that matches the entry itself ignores it.
+fn Trial.is_ignored(self, id: EntryId) -> Bool {
+  @matching[id].last_where(position => not @is_removed[position]) is some(last)
+    and @lines[last].fate == :ignored
+}
+
+fn Trial.is_in_excluded_folder(self, id: EntryId) -> Bool {
+  var folder = @tree.entries[id].parent
+  while folder != root and @tree.entries[folder].wanted == :ignored {
+    if @is_ignored(folder) { return true }
+    folder = @tree.entries[folder].parent
+  }
+
+  false
+}
+
+// Looks at the entry and all that's in it.
+fn Trial.has_only_ignored_files(self, top: EntryId) -> Bool {
+  var id = top
+  while id < @tree.entries[top].end {
+    if @is_ignored(id) {
+      id = @tree.entries[id].end
+    } else if @tree.entries[id].is_folder {
+      id += 1
+    } else {
+      return false
+    }
+  }
+
+  true
+}
