@@ -42,6 +42,15 @@ test "a tree with one kind of kept file lists that kind" {
   expect written("+a.c -1 -2 +b/b.c -b/3 -b/4 +b/c/c.c -b/c/5 -b/c/6") == "* !*/ !*.c"
 }
 
+test "a tree-wide rule and an emptied folder may overlap" {
+  logs = "+a.c -a.log +b/b.c -b/b.log +c/c.c -c/c.log"
+  expect written("{logs} -tmp/1.c -tmp/2.log -tmp/3 -tmp/4 +tmp/keep") == "*.log /tmp/* !/tmp/keep"
+}
+
+test "an extension can stand in for the folders that hold nothing else" {
+  expect written("+a/a.jpg -a/x/1.raw +b/b.jpg -b/y/2.raw -z/3.raw") == "*.raw"
+}
+
 test "required lines stay as they are, even if they match nothing" {
   expect build(marked("+a -b"), ["# Secrets", "", "*.key  ", "["]).text
     == "/b\n# Secrets\n\n*.key  \n[\n"

@@ -4,28 +4,67 @@
 // 3. Corrections, for the entries whose marks contradict the required lines.
 
 import ./lines { Line, own_fates }
+import ./patterns { Rule }
 import ./planner { plan }
 import ./pruning { without_needless_lines }
 import ./regions { Style }
 import ./tree { EntryId, Fate, Tree, root }
 
+// How a folder of ignored files is dealt with, if it isn't already.
+type Folders = exclude | ignore_contents
+
+// No one way of planning is best for every tree. On a tie, the earlier one wins.
+const approaches: List<(Folders, Style)> = [
+  (:exclude, :any_rule),
+  (:exclude, :names_first),
+  (:ignore_contents, :any_rule),
+]
+
+// The planner only nests its rules, but people often write ones that cross, as `*.log` and `/tmp/*`
+// do. So each draft's broad rules are also tried as a start, with the rest planned again after
+// them.
 pub fn choose_lines(tree: Tree, required: [Line]) -> List<Line> {
   ending = required + corrections(tree, required)
+  var drafts = approaches.map(((folders, style)) => draft(tree, [], ending, folders, style))
+  for start in broad_starts(drafts) { drafts.push(draft(tree, start, ending, :exclude, :any_rule)) }
+
+  best = drafts.find_min_by(lines => (lines.size, lines.count(line => line.fate == :kept)))
+  drafts.remove(best else panic("each approach gives a draft"))
+}
+
+// Returns each draft's tree-wide rules, and its rules for any depth, without repeats.
+fn broad_starts(drafts: [List<Line>]) -> List<List<Rule>> {
+  var starts = List<List<Rule>>()
+  for lines in drafts {
+    rules = lines.filter_map(line => line.rule)
+    starts.push_unique(rules.filter(rule => rule.pattern.is_tree_wide()))
+    starts.push_unique(rules.filter(rule => rule.pattern.is_any_depth))
+  }
+
+  starts.filter(start => not start.is_empty())
+}
+
+// Returns a whole ignore file, by planning what has to go between its start and its ending.
+fn draft(tree: Tree, start: [Rule], ending: [Line], folders: Folders, style: Style) -> List<Line> {
+  beginning = start.map(rule => Line.of_rule(tree, rule))
   settled = own_fates(tree, ending)
-  now = settled.map(fate => fate else :kept)
-  is_covered = covered_folders(tree, now)
-  beginning = plan_lines(tree, goals(tree, settled, id => is_covered[id]), now, :any_rule)
-  without_needless_lines(tree, beginning + ending)
+  so_far = own_fates(tree, beginning)
+  now = List.filled_by(settled.size, id => settled[id] else so_far[id] else :kept)
+  may_open = match folders {
+    :exclude => already_emptied(tree, now)
+    :ignore_contents => covered_folders(tree, settled.map(fate => fate else :ignored))
+  }
+
+  middle = plan_lines(tree, goals(tree, settled, may_open), now, style)
+  without_needless_lines(tree, beginning + middle + ending)
 }
 
 fn corrections(tree: Tree, required: [Line]) -> List<Line> {
   // What the required lines don't match will be set right by the first part.
   given = own_fates(tree, required)
   now = List.filled_by(given.size, id => given[id] else tree.entries[id].wanted)
-  is_covered = covered_folders(tree, now)
   unsettled = List<Fate?>.filled(now.size, none)
-  ids = goals(tree, unsettled, id => is_covered[id] and now[id] == :kept)
-  plan_lines(tree, ids, now, :narrow_rules)
+  plan_lines(tree, goals(tree, unsettled, already_emptied(tree, now)), now, :narrow_rules)
 }
 
 fn plan_lines(tree: Tree, ids: [EntryId], now: [Fate], style: Style) -> List<Line> {
@@ -35,11 +74,11 @@ fn plan_lines(tree: Tree, ids: [EntryId], now: [Fate], style: Style) -> List<Lin
 // Returns the entries that need their wanted fate, leaving out those that later lines have settled.
 // A folder of ignored files stands for all of them, unless it's opened. Then its own fate doesn't
 // matter, and what's in it has to be ignored.
-fn goals(tree: Tree, settled: [Fate?], should_open: fn(EntryId) -> Bool) -> List<EntryId> {
+fn goals(tree: Tree, settled: [Fate?], may_open: [Bool]) -> List<EntryId> {
   var found = List<EntryId>(), id = root + 1
   while id < tree.entries.size {
     entry = tree.entries[id]
-    is_opened = entry.is_folder and entry.wanted == :ignored and should_open(id)
+    is_opened = entry.wanted == :ignored and may_open[id]
     if settled[id] is none and not is_opened { found.push(id) }
 
     fate = settled[id] else (if is_opened { :kept } else { entry.wanted })
@@ -47,6 +86,12 @@ fn goals(tree: Tree, settled: [Fate?], should_open: fn(EntryId) -> Bool) -> List
   }
 
   found
+}
+
+// Says for each entry whether it's a folder that isn't excluded, and has no need to be.
+fn already_emptied(tree: Tree, fates: [Fate]) -> List<Bool> {
+  is_covered = covered_folders(tree, fates)
+  List.filled_by(fates.size, id => is_covered[id] and fates[id] == :kept)
 }
 
 // Says for each entry whether it's a folder whose files are all ignored even if it isn't excluded.

@@ -11,12 +11,18 @@ import ./tree { EntryId, Tree }
 // Which lists of rules to consider.
 pub type Style =
   | any_rule
+  // Names are split before folders, so that each extension and name is planned over the whole tree.
+  | names_first
   // Each rule has to name both a place and an extension or a name. So a correction such as `!*.key`
   // or `!/*` is never written, which would undo required lines wholesale.
   | narrow_rules
 
 pub fn Style.allows(self, pattern: Pattern) -> Bool {
   self != :narrow_rules or (pattern.group != all_names and not pattern.is_tree_wide())
+}
+
+fn Style.splits_by_folder(self, pattern: Pattern) -> Bool {
+  pattern.is_any_depth and not (self == :names_first and pattern.group == all_names)
 }
 
 // A position in the list that `divide` returns.
@@ -39,7 +45,7 @@ pub fn divide(tree: Tree, goals: [EntryId], style: Style) -> List<Region> {
   _ = found.add(tree, copy goals)
   while found.unsplit.pop() is some((id, ids)) {
     var splits = List<List<RegionId>>()
-    for parts in take ways_to_split(tree, found.regions[id].pattern, ids) {
+    for parts in take ways_to_split(tree, style, found.regions[id].pattern, ids) {
       var split = List<RegionId>()
       for part in take parts { split.push(found.add(tree, part)) }
       splits.push(split)
@@ -78,9 +84,14 @@ fn Found.add(edit self, tree: Tree, take ids: List<EntryId>) -> RegionId {
 
 // Two entries differ in folder or in name, so there's at least one way. Splitting by folder comes
 // first so that it wins a tie, as its lines reach less of the tree.
-fn ways_to_split(tree: Tree, pattern: Pattern, ids: [EntryId]) -> List<List<List<EntryId>>> {
+fn ways_to_split(
+  tree: Tree,
+  style: Style,
+  pattern: Pattern,
+  ids: [EntryId],
+) -> List<List<List<EntryId>>> {
   var ways = List<List<List<EntryId>>>()
-  if pattern.is_any_depth { ways.push(split_by_folder(tree, pattern.folder, ids)) }
+  if style.splits_by_folder(pattern) { ways.push(split_by_folder(tree, pattern.folder, ids)) }
   if tree.names.groups[pattern.group].pattern is not :exact(_) {
     ways.push(split_by_name(tree, ids))
   }
