@@ -1,4 +1,4 @@
-import ./src/samples { marked }
+import ./tests/samples { marked }
 
 // Returns the lines for a list of marked files, with spaces between them.
 fn written(list: Str, must_stay: [Str] = []) -> Text {

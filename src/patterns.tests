@@ -1,7 +1,7 @@
 import glob
 import random
 
-import ./samples { marked, odd_names, plain_names, random_files }
+import ../tests/samples { marked, odd_names, plain_names, random_files }
 
 fn enclosing_text(list: Str) -> Text {
   files = marked(list)

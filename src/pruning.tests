@@ -1,5 +1,5 @@
 import ./patterns { Rule, enclosing }
-import ./samples { marked }
+import ../tests/samples { marked }
 import ./tree { Fate }
 
 // Returns the narrowest line that matches these paths.

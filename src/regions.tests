@@ -1,7 +1,7 @@
 import random
 
 import ./patterns { Rule }
-import ./samples { plain_names, random_files }
+import ../tests/samples { plain_names, random_files }
 
 fn entries_in(regions: [Region], id: RegionId) -> List<EntryId> {
   match regions[id].contents {

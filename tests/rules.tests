@@ -4,24 +4,8 @@ import glob
 import ignorefile { File, build }
 import random
 
-import ../src/samples { odd_names, plain_names, random_files }
+import ./samples { any_files, any_required }
 import ./model
-
-fn any_files(edit rng: random.Rng) -> List<File> {
-  count = rng.below(40)
-  random_files(edit rng, if rng.chance(0.7) { plain_names } else { odd_names }, count)
-}
-
-const patterns: List<Text> = [
-  "*.o", "!*.o", "*.c", "!a.*", "a", "!a", "a/", "!b/", "/a", "/b/*", "!/a/*", "*", "!*/", "!*",
-  "a/**", "!b/**", "**/a/b", "?.[co]", "a.c ", "# a", "", "[", "!",
-]
-
-fn any_required(edit rng: random.Rng) -> List<Str> {
-  var required = List<Str>()
-  for _ in 0..rng.below(2) * rng.below(6) { required.push(patterns[rng.below(patterns.size)]) }
-  required
-}
 
 fn is_exact(text: Str, files: [File]) -> Bool {
   rules = glob.parse_gitignore(text)

@@ -2,7 +2,7 @@
 
 import random
 
-import ./tree { Fate, File }
+import ../src/tree { Fate, File }
 
 pub const plain_names: List<Text> = [
   "a", "b", "a.c", "b.c", "a.o", "b.o", ".o", "a.min.c", "b.min.c", "a.",
@@ -47,6 +47,23 @@ pub fn random_files(edit rng: random.Rng, names: [Text], count: Size) -> List<Fi
 }
 
 fn overlap(a: Str, b: Str) -> Bool { "{a}/".starts_with("{b}/") or "{b}/".starts_with("{a}/") }
+
+pub fn any_files(edit rng: random.Rng) -> List<File> {
+  count = rng.below(40)
+  random_files(edit rng, if rng.chance(0.7) { plain_names } else { odd_names }, count)
+}
+
+const patterns: List<Text> = [
+  "*.o", "!*.o", "*.c", "!a.*", "a", "!a", "a/", "!b/", "/a", "/b/*", "!/a/*", "*", "!*/", "!*",
+  "a/**", "!b/**", "**/a/b", "?.[co]", "a.c ", "# a", "", "[", "!",
+]
+
+// Returns some patterns that must stay, or often none.
+pub fn any_required(edit rng: random.Rng) -> List<Str> {
+  var required = List<Str>()
+  for _ in 0..rng.below(2) * rng.below(6) { required.push(patterns[rng.below(patterns.size)]) }
+  required
+}
 
 // Reads a list such as "+a.c -a.o", in which a minus marks a file as ignored.
 pub fn marked(list: Str) -> List<File> {
