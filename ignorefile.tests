@@ -78,7 +78,17 @@ test "a folder that a required line excludes is brought back for a kept file" {
 
 test "a required pattern has to be one line" {
   pattern = each("a\nb", "a\r", "a\0", "\u{feff}a")
-  expect build([], [pattern]) fails BadPattern { pattern }
+  expect build([], [pattern]) fails BadPattern.not_one_line(pattern)
+}
+
+test "stars that git and its manual disagree on are refused" {
+  pattern = each("/b**", "!/b**/", "b**/a", "/a*** ", `**\/a`)
+  expect build([], [pattern]) fails BadPattern.ambiguous_stars(pattern)
+}
+
+test "other double stars are accepted" {
+  pattern = each("b**", "b**/", "/b/**", "**/b", "!**/b", "/b**.o", "/*b**", "# /b**")
+  expect build([], [pattern]).text == "{pattern}\n"
 }
 
 test "each decision names its line, and the folder that it excludes" {

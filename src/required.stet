@@ -6,20 +6,26 @@ import ./escaping { byte_order_mark }
 import ./lines { Line }
 import ./tree { EntryId, Tree, root }
 
-// A pattern that git wouldn't read back as the same single line.
-pub data BadPattern { pattern: Text }
+// Why a pattern can't stay. Each case holds the pattern.
+pub type BadPattern = not_one_line(Text) | ambiguous_stars(Text)
 
 BadPattern is Shown {
   fn text(self) -> Text {
-    "the pattern \"{@pattern}\" has a line ending, a NUL or a byte order mark"
+    match self {
+      :not_one_line(pattern) => "\"{pattern}\" has a line ending, a NUL or a byte order mark"
+      :ambiguous_stars(pattern) => "\"{pattern}\" has a ** that's ambiguous, so use * or /**"
+    }
   }
 }
+
+const special = ascii_set(`*?[\`)
 
 // Returns a line for each pattern. An entry is only listed under the last of them that matches it,
 // so these lines have to stay together and in order.
 pub fn required_lines(tree: Tree, patterns: [Str]) -> List<Line> fails BadPattern {
   for pattern in patterns {
-    if not is_one_line(pattern) { fail BadPattern { pattern } }
+    if not is_one_line(pattern) { fail BadPattern.not_one_line(pattern) }
+    if has_ambiguous_stars(pattern) { fail BadPattern.ambiguous_stars(pattern) }
   }
 
   var lines = patterns.map(text => {
@@ -50,6 +56,21 @@ pub fn required_lines(tree: Tree, patterns: [Str]) -> List<Line> fails BadPatter
 fn is_one_line(pattern: Str) -> Bool {
   not (pattern.has('\n') or pattern.has(0))
     and not (pattern.ends_with("\r") or pattern.starts_with(byte_order_mark))
+}
+
+// By git's manual, the stars in `/a**` and `a**/b` stay within one name. Git 2.39 lets them cross
+// folders, so it could ignore a kept file that we took to be safe. It also misreads `**\/`.
+fn has_ambiguous_stars(line: Str) -> Bool {
+  if line.starts_with("#") { return false }
+  if line.contains(`**\/`) { return true }
+
+  pattern = line.trim_prefix("!").trim_end_chars(" ").trim_suffix("/")
+  first_special = pattern.bytes.find_in(special) else return false
+  before = pattern[..first_special]
+  after = (pattern[first_special..].strip_prefix("**") else return false).trim_start_chars("*")
+  pattern.has('/')
+    and not (before.is_empty() or before.ends_with("/"))
+    and (after.is_empty() or after.starts_with("/"))
 }
 
 // Returns the entries that any of the patterns match, and then the others.
