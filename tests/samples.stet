@@ -1,5 +1,6 @@
 // Trees for tests. They use few names, so that paths often have something in common.
 
+import glob
 import random
 
 import ../src/tree { Fate, File }
@@ -37,8 +38,8 @@ pub fn random_files(edit rng: random.Rng, names: [Text], count: Size) -> List<Fi
   var files = List<File>()
   for _ in 0..count {
     var path = ""
-    for _ in 0..rng.below(4) { path.add("{folder_names[rng.below(folder_names.size)]}/") }
-    path.add(names[rng.below(names.size)])
+    for _ in 0..rng.below(4) { path.add("{pick(edit rng, folder_names)}/") }
+    path.add(pick(edit rng, names))
     fate: Fate = if rng.chance(ignored_share) { :ignored } else { :kept }
     if not files.any(file => overlap(file.path, path)) { files.push(File { path, fate }) }
   }
@@ -69,4 +70,36 @@ pub fn any_required(edit rng: random.Rng) -> List<Str> {
 pub fn marked(list: Str) -> List<File> {
   list.words()
     .map(word => File { path: word[1..], fate: if word[0] == '-' { :ignored } else { :kept } })
+}
+
+const extensions: List<Text> = ["c", "h", "o", "js", "min.js", "md", "png", "log", "tmp"]
+const common_files: List<Text> = ["README", ".env", ".keep", "index.js"]
+const common_folders: List<Text> = ["src", "lib", "docs", "build", "cache", "web"]
+
+// Returns the paths of something like a software project, with about ten files to a folder.
+pub fn project_paths(edit rng: random.Rng, count: Size) -> List<Text> {
+  var folders = Set<Text>.of([""]), paths = Set<Text>(), all_folders: List<Text> = [""]
+  while folders.size <= count / 10 {
+    folder = "{pick(edit rng, all_folders)}{pick(edit rng, common_folders)}/"
+    if folders.add(folder) { all_folders.push(folder) }
+  }
+
+  while paths.size < count {
+    folder = pick(edit rng, all_folders)
+    if rng.chance(0.1) {
+      paths.add(folder + pick(edit rng, common_files))
+    } else {
+      paths.add("{folder}file{paths.size}.{pick(edit rng, extensions)}")
+    }
+  }
+
+  paths.keys()
+}
+
+pub fn pick(edit rng: random.Rng, choices: [Text]) -> Text { choices[rng.below(choices.size)] }
+
+// Marks the paths as an ignore file would.
+pub fn marked_by(text: Str, paths: [Text]) -> List<File> {
+  rules = glob.parse_gitignore(text)
+  paths.map(path => File { path, fate: if rules.ignores(path, false) { :ignored } else { :kept } })
 }

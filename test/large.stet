@@ -1,0 +1,32 @@
+// Builds ignore files for large, wide and deep trees.
+
+import ignorefile { File }
+import random
+
+import ../tests/samples { marked_by, project_paths }
+
+fn is_within(max_lines: Int, name: Str, files: [File]) -> Bool {
+  start = Clock.monotonic()
+  built = ignorefile.build(files) catch e { panic("{name} was refused: {e}") }
+  Console.print("{name}: {built.lines.size} lines in {Clock.monotonic() - start}")
+  built.lines.size <= max_lines
+}
+
+fn marked_at_random(edit rng: random.Rng, paths: [Text]) -> List<File> {
+  paths.map(path => File { path, fate: if rng.chance(0.5) { :ignored } else { :kept } })
+}
+
+fn main() -> u8 {
+  var rng = random.new(1)
+  project = project_paths(edit rng, 100_000)
+  flat = List.filled_by(100_000, n => "photo{n}.jpg")
+  deep = ["kept", "ignored"].map(name => "a/".repeat(2000) + name)
+  results = [
+    is_within(5, "a project", marked_by("*.o\n*.log\n!/docs/**/*.log\n.env\ncache/", project)),
+    is_within(50_000, "a project marked at random", marked_at_random(edit rng, project)),
+    is_within(50_001, "one folder marked at random", marked_at_random(edit rng, flat)),
+    is_within(1, "2,000 nested folders", marked_by("ignored", deep)),
+  ]
+
+  if results.all(is_short => is_short) { 0 } else { 1 }
+}
