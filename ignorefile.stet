@@ -52,20 +52,25 @@ pub data IgnoreFile {
 // one contradicts a file's mark, a later line overrules it.
 pub fn build(files: [File], must_stay: [Str] = []) -> IgnoreFile fails BadTree | BadPattern
     uses nothing {
+  claim if succeeds { agrees(files, result.decisions) }
+
   marked = Tree.new(files)
-  chosen = choose_lines(marked, required_lines(marked, must_stay))
-  verdicts = apply(marked, chosen)
-  decisions = marked.file_ids.map(id => decision(marked, id, verdicts[id]))
+  built = describe(marked, choose_lines(marked, required_lines(marked, must_stay)))
 
   // A wrong ignore file could leave a file out of a backup unnoticed, so a crash is better.
-  if not agrees(files, decisions) { panic("the chosen lines don't give the marked fates") }
+  if not agrees(files, built.decisions) { panic("the chosen lines don't give the marked fates") }
 
+  built
+}
+
+fn describe(marked: Tree, chosen: [lines.Line]) -> IgnoreFile {
+  verdicts = apply(marked, chosen)
   IgnoreFile {
     text: chosen.map(line => "{line.text}\n").join(""),
     lines: List.filled_by(chosen.size, at => {
       Line { number: at + 1, text: chosen[at].text, is_required: chosen[at].rule is none }
     }),
-    decisions,
+    decisions: marked.file_ids.map(id => decision(marked, id, verdicts[id])),
   }
 }
 

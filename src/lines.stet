@@ -27,8 +27,19 @@ pub data Verdict {
 // Returns a verdict for each entry. The last line that matches an entry decides its fate, unless a
 // folder above it is excluded.
 pub fn apply(tree: Tree, lines: [Line]) -> List<Verdict> {
+  claim result.size == tree.entries.size
+  claim every id in 0..result.size { is_as_in_git(tree, lines, result, id) }
+
+  // No exception ever reaches inside an excluded folder.
+  claim every id in root + 1..result.size {
+    if result[id].fate == :kept { result[tree.entries[id].parent].fate == :kept }
+  }
+
   var verdicts = List<Verdict>()
   for id, line in last_matches(tree.entries.size, lines) {
+    invariant verdicts.size == id
+    invariant every done in 0..id { is_as_in_git(tree, lines, verdicts, done) }
+
     parent = tree.entries[id].parent
     if id != root and verdicts[parent].fate == :ignored {
       verdicts.push(verdicts[parent])
@@ -48,10 +59,38 @@ pub fn own_fates(tree: Tree, lines: [Line]) -> List<Fate?> {
 
 // Returns, for each entry, the position of the last line that matches it.
 fn last_matches(entry_count: Size, lines: [Line]) -> List<Size?> {
+  claim result.size == entry_count
+  claim every id, line in result { is_last_match(lines, id, line) }
+
   var last = List<Size?>.filled(entry_count, none)
   for position, line in lines {
     for id in line.matches { last[id] = position }
   }
 
   last
+}
+
+// Whether an entry's verdict follows from its folder's verdict and the lines.
+pub spec fn is_as_in_git(tree: Tree, lines: [Line], verdicts: [Verdict], id: Int) -> Bool {
+  parent = tree.entries[id].parent
+  verdict = verdicts[id]
+  if id != root and parent >= id { return false }
+  if id != root and verdicts[parent].fate == :ignored { return verdict == verdicts[parent] }
+
+  verdict.matched == id
+    and is_last_match(lines, id, verdict.line)
+    and (verdict.fate == :ignored) == (verdict.line is some(at) and lines[at].fate == :ignored)
+}
+
+// Whether this line matches the entry and no later one does, or for none, whether no line does.
+pub spec fn is_last_match(lines: [Line], id: Int, line: Size?) -> Bool {
+  if line is some(at) {
+    at < lines.size
+      and lines[at].matches.any(matched => matched == id)
+      and every later in at + 1..lines.size {
+        not lines[later].matches.any(matched => matched == id)
+      }
+  } else {
+    every other in lines { not other.matches.any(matched => matched == id) }
+  }
 }
