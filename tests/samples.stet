@@ -68,8 +68,10 @@ pub fn any_required(edit rng: random.Rng) -> List<Str> {
 
 // Reads a list such as "+a.c -a.o", in which a minus marks a file as ignored.
 pub fn marked(list: Str) -> List<File> {
-  list.words()
-    .map(word => File { path: word[1..], fate: if word[0] == '-' { :ignored } else { :kept } })
+  list.words().map(word => {
+    if word.strip_prefix("-") is some(path) { return File { path, fate: :ignored } }
+    File { path: word.trim_prefix("+"), fate: :kept }
+  })
 }
 
 const extensions: List<Text> = ["c", "h", "o", "js", "min.js", "md", "png", "log", "tmp"]
