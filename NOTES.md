@@ -17,3 +17,16 @@
 5. The same tree gives the same text, in whatever order I list its files.
 6. The line that's reported for a file is the one that really decides it.
 7. No line is added that could be left out.
+
+## Other rules
+- Between lists of one length, the one with fewer exceptions is preferred, and then usually the one
+  with narrower lines: `/src/*.o` and not `*.o`, if all those files are in src.
+- A line that follows the required ones to overrule them names both a place and an extension or a
+  name, as `!/tests/*.log` does. It's never `!*.log` or `!/tests/*`, even if that's shorter.
+- A folder with no kept file may be excluded, and then a required exception can't reach into it.
+- If a required line excludes a folder that has a kept file, the folder is brought back, and that
+  line no longer covers files that are added to it later.
+- A file may be listed twice with the same mark, and gets a decision each time.
+- A backslash is part of a name, and not a separator. Names aren't normalized, and can't hold a NUL.
+- A line feed or a carriage return in a name is written as a set in brackets, with control
+  characters in it, since gitignore has no escape for them.

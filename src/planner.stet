@@ -1,5 +1,5 @@
-// Finds the fewest rules that give some entries their wanted fates, among the lists in which any
-// two rules are either apart or one inside the other.
+// Finds the fewest rules that give some entries their wanted fates, among the lists that follow
+// the splits of their regions. So any two of its rules are either apart or one inside the other.
 //
 // A region may get lines of its own, and is then split into parts, whose later lines make
 // exceptions to them. What a region costs depends only on what the lines around it have done, so
