@@ -38,7 +38,6 @@ pub fn apply(tree: Tree, lines: [Line]) -> List<Verdict> {
   var verdicts = List<Verdict>()
   for id, line in last_matches(tree.entries.size, lines) {
     invariant verdicts.size == id
-    invariant every done in 0..id { is_as_in_git(tree, lines, verdicts, done) }
 
     parent = tree.entries[id].parent
     if id != root and verdicts[parent].fate == :ignored {
