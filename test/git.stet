@@ -1,10 +1,12 @@
-// Checks that git itself gives each file the same fate, by the same line, on random trees.
+// Checks that git itself gives each file the same fate, by the same line, on random trees. It
+// checks the tests' model too.
 
 import exec
 import ignorefile { Decision, File }
 import io
 import random
 
+import ../tests/model
 import ../tests/samples { any_files, any_required }
 
 const tree_count = 1000
@@ -41,8 +43,9 @@ fn main() -> u8 {
       files = any_files(edit rng)
       built = ignorefile.build(files, any_required(edit rng))
       io.save("{folder}/.gitignore", built.text, durable: false)
-      if ask_git(folder, files) != built.decisions.map(as_git_reports) {
-        Log.line("git disagrees about the tree with seed {seed}, for {built.text}")
+      if ask_git(folder, files) != built.decisions.map(as_git_reports)
+          or model.decisions(built.text, files) != built.decisions {
+        Log.line("git or the model disagrees about the tree with seed {seed}, for {built.text}")
         return 1
       }
     }

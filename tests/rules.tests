@@ -1,6 +1,5 @@
 // Tries the rules in NOTES.md on random trees.
 
-import glob
 import ignorefile { File, build }
 import random
 
@@ -8,14 +7,13 @@ import ./samples { any_files, any_required }
 import ./model
 
 fn is_exact(text: Str, files: [File]) -> Bool {
-  rules = glob.parse_gitignore(text)
-  files.all(file => rules.ignores(file.path, false) == (file.fate == :ignored))
+  model.decisions(text, files).map(decision => decision.fate) == files.map(file => file.fate)
 }
 
 fn check_rules(files: [File], required: [Str]) {
   built = build(files, required)
   expect is_exact(built.text, files)
-  expect built.decisions == model.decisions(built.text.lines(), files)
+  expect built.decisions == model.decisions(built.text, files)
   expect built.lines.map(line => line.text[..]) == built.text.lines()
   expect every at, line in built.lines { line.number == at + 1 }
   expect built.lines.filter(line => line.is_required).map(line => line.text[..]) == required
