@@ -91,6 +91,19 @@ test "other double stars are accepted" {
   expect build([], [pattern]).text == "{pattern}\n"
 }
 
+// Git would have ignored this kept file, by a line that we took not to match it.
+test "[:space:] is refused for a name that git and its manual disagree on" {
+  pattern = "a[![:space:]]"
+  files = [File { path: each("a\u{b}", "a\u{c}", "a\u{c}/b"), fate: :kept }]
+  expect build(files, [pattern]) fails BadPattern.ambiguous_space(pattern)
+  expect build(files, ["# {pattern}", "a[[:blank:]]"]).lines.size == 2
+}
+
+test "[:space:] is accepted for other names" {
+  files = [File { path: "a\t", fate: :kept }, File { path: "ab", fate: :ignored }]
+  expect build(files, ["a[![:space:]]"]).text == "a[![:space:]]\n"
+}
+
 test "each decision names its line, and the folder that it excludes" {
   expect build(marked("-out/lib/b +a.c -a.o")).decisions == [
     Decision { path: "out/lib/b", fate: :ignored, line_number: 2, excluded_folder: "out" },

@@ -7,13 +7,14 @@ import ./lines { Line }
 import ./tree { EntryId, Tree, root }
 
 // Why a pattern can't stay. Each case holds the pattern.
-pub type BadPattern = not_one_line(Text) | ambiguous_stars(Text)
+pub type BadPattern = not_one_line(Text) | ambiguous_stars(Text) | ambiguous_space(Text)
 
 BadPattern is Shown {
   fn text(self) -> Text {
     match self {
       :not_one_line(pattern) => "\"{pattern}\" has a line ending, a NUL or a byte order mark"
       :ambiguous_stars(pattern) => "\"{pattern}\" has a ** that's ambiguous, so use * or /**"
+      :ambiguous_space(pattern) => "\"{pattern}\" has [:space:], which is ambiguous for a name here"
     }
   }
 }
@@ -26,6 +27,7 @@ pub fn required_lines(tree: Tree, patterns: [Str]) -> List<Line> fails BadPatter
   for pattern in patterns {
     if not is_one_line(pattern) { fail BadPattern.not_one_line(pattern) }
     if has_ambiguous_stars(pattern) { fail BadPattern.ambiguous_stars(pattern) }
+    if has_ambiguous_space(pattern, tree) { fail BadPattern.ambiguous_space(pattern) }
   }
 
   var lines = patterns.map(text => {
@@ -71,6 +73,14 @@ fn has_ambiguous_stars(line: Str) -> Bool {
   pattern.has('/')
     and not (before.is_empty() or before.ends_with("/"))
     and (after.is_empty() or after.starts_with("/"))
+}
+
+// By git's manual, `[:space:]` has the vertical tab and the form feed. Git 2.39 leaves them out,
+// which only matters if a name has one.
+fn has_ambiguous_space(line: Str, tree: Tree) -> Bool {
+  not line.starts_with("#")
+    and line.contains("[:space:]")
+    and tree.entries.any(entry => entry.name.has('\u{b}') or entry.name.has('\u{c}'))
 }
 
 // Returns the entries that any of the patterns match, and then the others.
