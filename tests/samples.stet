@@ -59,11 +59,38 @@ const patterns: List<Text> = [
   "a/**", "!b/**", "**/a/b", "?.[co]", "a.c ", "# a", "", "[", "!",
 ]
 
+const name_patterns: List<Text> = [
+  "a",
+  "b",
+  "*",
+  "**",
+  "*.c",
+  "*.o",
+  "a.*",
+  "*.min.*",
+  "?",
+  "??",
+  "[ab]",
+  "[!a]*",
+  "*[[:space:]]",
+  `\*`,
+  `\#a`,
+  `a\ `,
+  "é.c",
+]
+
+// Returns a pattern of up to three names, which may be an exception, anchored or for folders.
+fn random_pattern(edit rng: random.Rng) -> Text {
+  names = List.filled_by(1 + rng.below(3), _ => pick(edit rng, name_patterns))
+  start = pick(edit rng, ["", "", "/", "!", "!/"])
+  start + names.join("/") + pick(edit rng, ["", "", "", "/", " "])
+}
+
 // Returns some patterns that must stay, or often none.
-pub fn any_required(edit rng: random.Rng) -> List<Str> {
-  var required = List<Str>()
-  for _ in 0..rng.below(2) * rng.below(6) { required.push(patterns[rng.below(patterns.size)]) }
-  required
+pub fn any_required(edit rng: random.Rng) -> List<Text> {
+  List.filled_by(rng.below(2) * rng.below(8), _ => {
+    if rng.chance(0.5) { pick(edit rng, patterns) } else { random_pattern(edit rng) }
+  })
 }
 
 // Reads a list such as "+a.c -a.o", in which a minus marks a file as ignored.
