@@ -32,6 +32,7 @@ test "a line reaches no further than it has to" {
 test "an exception is used only if it shortens the list" {
   expect written("-a.log -b.log +keep.log +a.c") == "/a.log /b.log"
   expect written("-a.log -b.log -c.log +keep.log +a.c") == "/*.log !/keep.log"
+  expect written("+a.c -c -x/y/1 -z/w/2") == "/*/ /c"
 }
 
 test "a folder with a kept file is emptied, and not excluded" {

@@ -28,9 +28,24 @@ pub fn choose_lines(tree: Tree, required: [Line]) -> List<Line> {
   var drafts = approaches.map(((folders, style)) => draft(tree, [], ending, folders, style))
   for start in broad_starts(drafts) { drafts.push(draft(tree, start, ending, :exclude, :any_rule)) }
 
-  best = drafts.find_min_by(lines => (lines.size, lines.count(line => line.fate == :kept)))
-  drafts.remove(best else panic("each approach gives a draft"))
+  drafts.remove(best_position(drafts))
 }
+
+fn best_position(drafts: [List<Line>]) -> Size {
+  require drafts.size > 0
+
+  // No draft is shorter, or as short with fewer exceptions.
+  claim result < drafts.size
+  claim every other in drafts {
+    drafts[result].size < other.size
+      or (drafts[result].size == other.size and exceptions(drafts[result]) <= exceptions(other))
+  }
+
+  best = drafts.find_min_by(lines => (lines.size, lines.count(line => line.fate == :kept)))
+  best else panic("there's at least one draft")
+}
+
+spec fn exceptions(lines: [Line]) -> Int { lines.count(line => line.fate == :kept) }
 
 // Returns each draft's tree-wide rules, and its rules for any depth, without repeats.
 fn broad_starts(drafts: [List<Line>]) -> List<List<Rule>> {

@@ -55,6 +55,24 @@ fn line_cost(fate: Fate?) -> Int {
   }
 }
 
+// Of two plans, the shorter costs less, and for one length so does the one with fewer exceptions.
+pub proof fn cost_ranks_plans(
+  ignoring: u32,
+  exceptions: u32,
+  other_ignoring: u32,
+  other_exceptions: u32,
+) {
+  spec size = ignoring + exceptions
+  spec other_size = other_ignoring + other_exceptions
+
+  claim (plan_cost(ignoring, exceptions) < plan_cost(other_ignoring, other_exceptions))
+    == (size < other_size or (size == other_size and exceptions < other_exceptions))
+}
+
+spec fn plan_cost(ignoring: Int, exceptions: Int) -> Int {
+  ignoring * line_cost(:ignored) + exceptions * line_cost(:kept)
+}
+
 // The cheapest way to settle a region, after the lines around it have had some effect.
 data Choice {
   cost: Int = 0,
