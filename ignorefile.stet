@@ -9,7 +9,7 @@
 pub module
 
 import ./src/drafting { choose_lines }
-import ./src/lines { apply }
+import ./src/lines { apply, required_texts }
 import ./src/required { required_lines }
 import ./src/tree { Tree }
 
@@ -54,6 +54,11 @@ pub fn build(files: [File], must_stay: [Str] = []) -> IgnoreFile fails BadTree |
     uses nothing {
   claim if succeeds { agrees(files, result.decisions) }
 
+  // The patterns that must stay are all there, unchanged and in order.
+  claim if succeeds {
+    result.lines.filter(line => line.is_required).map(line => line.text) == must_stay
+  }
+
   marked = Tree.new(files)
   built = describe(marked, choose_lines(marked, required_lines(marked, must_stay)))
 
@@ -64,6 +69,11 @@ pub fn build(files: [File], must_stay: [Str] = []) -> IgnoreFile fails BadTree |
 }
 
 fn describe(marked: Tree, chosen: [lines.Line]) -> IgnoreFile {
+  claim result.lines.filter(line => line.is_required).map(line => line.text)
+      == required_texts(chosen) by {
+    same_required(chosen, result.lines)
+  }
+
   verdicts = apply(marked, chosen)
   IgnoreFile {
     text: chosen.map(line => "{line.text}\n").join(""),
@@ -90,5 +100,18 @@ fn decision(marked: Tree, id: tree.EntryId, verdict: lines.Verdict) -> Decision 
 fn agrees(files: [File], decisions: [Decision]) -> Bool {
   decisions.size == files.size and every i, file in files {
     decisions[i].path == file.path and decisions[i].fate == file.fate
+  }
+}
+
+proof fn same_required(chosen: [lines.Line], numbered: [Line]) {
+  require numbered.size == chosen.size
+  require every at, line in numbered {
+    line.text == chosen[at].text and line.is_required == (chosen[at].rule is none)
+  }
+
+  claim numbered.filter(line => line.is_required).map(line => line.text) == required_texts(chosen)
+
+  if chosen.size > 0 {
+    same_required(chosen[..chosen.size - 1], numbered[..chosen.size - 1])
   }
 }

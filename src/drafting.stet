@@ -3,7 +3,7 @@
 // 2. The required lines, which come late so that they also hold for files that are added later.
 // 3. Corrections, for the entries whose marks contradict the required lines.
 
-import ./lines { Line, own_fates }
+import ./lines { Line, own_fates, required_texts }
 import ./patterns { Rule }
 import ./planner { plan }
 import ./pruning { without_needless_lines }
@@ -24,6 +24,8 @@ const approaches: List<(Folders, Style)> = [
 // do. So each draft's broad rules are also tried as a start, with the rest planned again after
 // them.
 pub fn choose_lines(tree: Tree, required: [Line]) -> List<Line> {
+  claim required_texts(result) == required_texts(required)
+
   ending = required + corrections(tree, required)
   var drafts = approaches.map(((folders, style)) => draft(tree, [], ending, folders, style))
   for start in broad_starts(drafts) { drafts.push(draft(tree, start, ending, :exclude, :any_rule)) }
@@ -61,6 +63,8 @@ fn broad_starts(drafts: [List<Line>]) -> List<List<Rule>> {
 
 // Returns a whole ignore file, by planning what has to go between its start and its ending.
 fn draft(tree: Tree, start: [Rule], ending: [Line], folders: Folders, style: Style) -> List<Line> {
+  claim required_texts(result) == required_texts(ending)
+
   beginning = start.map(rule => Line.of_rule(tree, rule))
   settled = own_fates(tree, ending)
   so_far = own_fates(tree, beginning)
@@ -83,6 +87,8 @@ fn corrections(tree: Tree, required: [Line]) -> List<Line> {
 }
 
 fn plan_lines(tree: Tree, ids: [EntryId], now: [Fate], style: Style) -> List<Line> {
+  claim required_texts(result).is_empty()
+
   plan(tree, ids, now, style).map(rule => Line.of_rule(tree, rule))
 }
 

@@ -15,6 +15,11 @@ pub fn Line.of_rule(tree: Tree, rule: Rule) -> Line {
   Line { text: rule.text(tree), fate: rule.fate, matches: rule.matches(tree), rule }
 }
 
+// The texts of the lines that must stay.
+pub spec fn required_texts(lines: [Line]) -> [Text] {
+  lines.filter(line => line.rule is none).map(line => line.text)
+}
+
 // What becomes of an entry, and why.
 pub data Verdict {
   fate: Fate,

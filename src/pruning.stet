@@ -1,11 +1,13 @@
 // Removes the lines that an ignore file doesn't need.
 
-import ./lines { Line }
+import ./lines { Line, required_texts }
 import ./tree { EntryId, Tree, root }
 
 // The lines have to give every file its marked fate, and those that are returned still do. Required
 // lines are never removed.
 pub fn without_needless_lines(tree: Tree, take lines: List<Line>) -> List<Line> {
+  claim required_texts(result) == required_texts(old lines)
+
   var trial = Trial.new(tree, lines)
 
   // Removing a line can leave its exceptions with nothing to do, and the other way around.
@@ -14,6 +16,8 @@ pub fn without_needless_lines(tree: Tree, take lines: List<Line>) -> List<Line> 
   is_removed = take trial.is_removed
   var needed = List<Line>()
   for position, line in take lines {
+    invariant required_texts(needed) == required_texts((old lines)[..position])
+
     if not is_removed[position] { needed.push(line) }
   }
 
@@ -27,6 +31,10 @@ type Trial {
   matching: List<List<Size>>,
   is_removed: List<Bool>,
 }
+  claim @is_removed.size == @lines.size
+  claim every position, line in @lines {
+    if line.rule is none { not @is_removed[position] }
+  }
 
 fn Trial.new(tree: Tree, lines: [Line]) -> Trial {
   var matching = List<List<Size>>.filled(tree.entries.size, [])

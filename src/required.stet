@@ -3,7 +3,7 @@
 import glob
 
 import ./escaping { byte_order_mark }
-import ./lines { Line }
+import ./lines { Line, required_texts }
 import ./tree { EntryId, Tree, root }
 
 // Why a pattern can't stay. Each case holds the pattern.
@@ -24,6 +24,13 @@ const special = ascii_set(`*?[\`)
 // Returns a line for each pattern. An entry is only listed under the last of them that matches it,
 // so these lines have to stay together and in order.
 pub fn required_lines(tree: Tree, patterns: [Str]) -> List<Line> fails BadPattern {
+  claim if succeeds {
+    result.size == patterns.size
+      and every at, line in result { line.text == patterns[at] and line.rule is none }
+  }
+
+  claim if succeeds { required_texts(result) == patterns }
+
   for pattern in patterns {
     if not is_one_line(pattern) { fail BadPattern.not_one_line(pattern) }
     if has_ambiguous_stars(pattern) { fail BadPattern.ambiguous_stars(pattern) }
