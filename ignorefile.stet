@@ -10,8 +10,8 @@ pub module
 
 import ./src/drafting { choose_lines }
 import ./src/lines { apply, required_texts }
-import ./src/required { required_lines }
-import ./src/tree { Tree }
+import ./src/required { is_ordinary, required_lines }
+import ./src/tree { Tree, is_tree }
 
 pub type Fate = tree.Fate
 pub type File = tree.File
@@ -52,6 +52,10 @@ pub data IgnoreFile {
 // one contradicts a file's mark, a later line overrules it.
 pub fn build(files: [File], must_stay: [Str] = []) -> IgnoreFile fails BadTree | BadPattern
     uses nothing {
+  // A list that isn't a tree is refused. A tree is only refused for an unusual pattern.
+  claim (fails BadTree) == not is_tree(files)
+  claim if is_tree(files) and must_stay.all(pattern => is_ordinary(pattern)) { succeeds }
+
   claim if succeeds { agrees(files, result.decisions) }
 
   // The patterns that must stay are all there, unchanged and in order.

@@ -35,6 +35,11 @@ pub fn escape_ends(pattern: Str) -> Text {
   if pattern.strip_suffix(" ") is some(rest) { "{start}{rest}\\ " } else { "{start}{pattern}" }
 }
 
+// Whether git reads all of this as one line, anywhere in a file, if a line feed follows it.
+pub spec fn is_whole_line(line: [u8]) -> Bool {
+  not (line.has('\n') or line.has(0) or line.ends_with("\r") or line.starts_with(byte_order_mark))
+}
+
 // The one name that a pattern matches, or none if it has a wildcard. This is how git reads a
 // pattern, except that any set but the two above counts as a wildcard.
 pub spec fn literal(pattern: [u8]) -> [u8]? {

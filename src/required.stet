@@ -2,7 +2,7 @@
 
 import glob
 
-import ./escaping { byte_order_mark }
+import ./escaping { byte_order_mark, is_whole_line }
 import ./lines { Line, required_texts }
 import ./tree { EntryId, Tree, root }
 
@@ -24,6 +24,11 @@ const special = ascii_set(`*?[\`)
 // Returns a line for each pattern. An entry is only listed under the last of them that matches it,
 // so these lines have to stay together and in order.
 pub fn required_lines(tree: Tree, patterns: [Str]) -> List<Line> fails BadPattern {
+  claim if patterns.all(pattern => is_ordinary(pattern)) { succeeds }
+  claim if succeeds {
+    every pattern in patterns { is_whole_line(pattern) }
+  }
+
   claim if succeeds {
     result.size == patterns.size
       and every at, line in result { line.text == patterns[at] and line.rule is none }
@@ -63,6 +68,8 @@ pub fn required_lines(tree: Tree, patterns: [Str]) -> List<Line> fails BadPatter
 }
 
 fn is_one_line(pattern: Str) -> Bool {
+  claim result == is_whole_line(pattern)
+
   not (pattern.has('\n') or pattern.has(0))
     and not (pattern.ends_with("\r") or pattern.starts_with(byte_order_mark))
 }
@@ -70,6 +77,8 @@ fn is_one_line(pattern: Str) -> Bool {
 // By git's manual, the stars in `/a**` and `a**/b` stay within one name. Git 2.39 lets them cross
 // folders, so it could ignore a kept file that we took to be safe. It also misreads `**\/`.
 fn has_ambiguous_stars(line: Str) -> Bool {
+  claim if result { has_stray_stars(line) }
+
   if line.starts_with("#") { return false }
   if line.contains(`**\/`) { return true }
 
@@ -77,6 +86,7 @@ fn has_ambiguous_stars(line: Str) -> Bool {
   first_special = pattern.bytes.find_in(special) else return false
   before = pattern[..first_special]
   after = (pattern[first_special..].strip_prefix("**") else return false).trim_start_chars("*")
+  prove appears_at(line, "**", first_special + if line.starts_with("!") { 1 } else { 0 })
   pattern.has('/')
     and not (before.is_empty() or before.ends_with("/"))
     and (after.is_empty() or after.starts_with("/"))
@@ -101,4 +111,17 @@ fn partition(tree: Tree, patterns: [Str], ids: [EntryId]) -> (List<EntryId>, Lis
   }
 
   (matched, others)
+}
+
+// These patterns are always accepted, and so are some others.
+pub spec fn is_ordinary(pattern: [u8]) -> Bool {
+  is_whole_line(pattern) and not has_stray_stars(pattern) and not pattern.contains("[:space:]")
+}
+
+// Whether two stars come after the start of a name, or before an escaped slash.
+spec fn has_stray_stars(line: [u8]) -> Bool {
+  start = if line.starts_with("!") { 1 } else { 0 }
+  line.contains(`**\/`) or any at in start + 1..line.size {
+    appears_at(line, "**", at) and line[at - 1] is not ('/' | '*')
+  }
 }
