@@ -19,11 +19,43 @@ pub type Lineage = [GroupId; 4]
 pub type Names { pub readonly groups: List<Group>, pub readonly lineages: List<Lineage> }
 
 pub fn Names.new(names: [Str]) -> Names {
+  claim result.are_groups_of(names)
+
   var members = Map<NamePattern, List<Size>>(), lineages = List<Lineage>()
   _ = members.position_or_insert(:anything, [])
   for position, name in names {
+    invariant members.size > 0 and members.key_at(all_names) == :anything
+    invariant every pattern, group in members {
+      is_offered(pattern) and is_group(pattern, group, names, position)
+    }
+
+    invariant every pattern: NamePattern {
+      if is_offered(pattern) and not members.has(pattern) {
+        every earlier in 0..position { not pattern.fits(names[earlier]) }
+      }
+    }
+
     var lineage: Lineage = [all_names; 4]
-    for level, pattern in patterns_for(name) {
+    patterns = patterns_for(name)
+    for level, pattern in patterns {
+      invariant members.size > 0 and members.key_at(all_names) == :anything
+      invariant every other, group in members {
+        is_offered(other)
+          and is_group(
+            other,
+            group,
+            names,
+            if patterns[..level].has(other) { position + 1 } else { position },
+          )
+      }
+
+      invariant every done in patterns[..level] { members.has(done) }
+      invariant every other: NamePattern {
+        if is_offered(other) and not members.has(other) {
+          every earlier in 0..position { not other.fits(names[earlier]) }
+        }
+      }
+
       lineage[level] = members.position_or_insert(pattern, [])
       edit group = members.value_at(lineage[level])
       if group.last() != position { group.push(position) }
@@ -42,6 +74,11 @@ pub fn Names.new(names: [Str]) -> Names {
 
 // ".env" counts as having an extension, since `*.env` matches it.
 fn patterns_for(name: Str) -> [NamePattern; 4] {
+  claim every pattern in result { is_offered(pattern) and pattern.fits(name) }
+  claim every pattern: NamePattern {
+    if is_offered(pattern) and pattern.fits(name) { result.has(pattern) }
+  }
+
   exact = NamePattern.exact(name)
   last_dot = name.bytes.find_last('.') else return [:anything, exact, exact, exact]
   short = NamePattern.extension(name[last_dot..])
@@ -60,4 +97,39 @@ pub fn Names.shared_levels(self, positions: [Size]) -> Int {
   }
 
   levels
+}
+
+pub spec fn NamePattern.fits(self, name: [u8]) -> Bool {
+  match self {
+    :anything => true
+    :extension(extension) => name.ends_with(extension)
+    :exact(whole) => name == whole
+  }
+}
+
+pub spec fn Names.are_groups_of(self, names: [Str]) -> Bool {
+  @groups.size > 0
+    and @groups[all_names].pattern == :anything
+    and every group in @groups { is_group(group.pattern, group.members, names, names.size) }
+}
+
+// Whether the members are just those of the first `count` names that fit the pattern, in order.
+pub spec fn is_group(pattern: NamePattern, members: [Size], names: [Str], count: Int) -> Bool {
+  count <= names.size
+    and (pattern == :anything or members.size > 0)
+    and (every later in 0..members.size {
+      every earlier in 0..later { members[earlier] < members[later] }
+    })
+    and (every member in members { member < count and pattern.fits(names[member]) })
+    and every position in 0..count {
+      if pattern.fits(names[position]) { members.any(member => member == position) }
+    }
+}
+
+// An extension only gets a group if it starts with a dot, and has at most one more.
+spec fn is_offered(pattern: NamePattern) -> Bool {
+  :extension(extension) = pattern else return true
+  extension.bytes.starts_with(".") and every later in 1..extension.size {
+    every earlier in 1..later { extension[earlier] != '.' or extension[later] != '.' }
+  }
 }

@@ -49,6 +49,7 @@ pub type Tree {
   pub readonly names: Names,
 }
   claim are_linked(@entries) and are_distinct(@entries) and have_right_ends(@entries)
+  claim @names.are_groups_of(@entries.map(entry => entry.name))
 
 pub fn Tree.new(files: [File]) -> Tree fails BadTree {
   claim succeeds == is_tree(files)
@@ -226,6 +227,7 @@ pub spec fn prefix(entries: [Entry], folder: Int) -> [u8] {
 pub spec fn are_linked(entries: [Entry]) -> Bool {
   entries.size > 0
     and entries[root].path == ""
+    and entries[root].name == ""
     and entries[root].is_folder
     and every id in root + 1..entries.size { is_linked(entries, id) }
 }
