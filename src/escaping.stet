@@ -14,6 +14,7 @@ pub const byte_order_mark = "\u{feff}"
 pub fn escape(name: Str) -> Text {
   claim literal(result.bytes) == some(name.bytes)
   claim not result.has('\n')
+  claim is_spelling(result, name) by { escapes_spell(name.bytes) }
 
   proof reads_back(name.bytes)
   name.bytes.flat_map(escape_byte).into_text() else panic("only ASCII bytes were replaced")
@@ -30,6 +31,8 @@ fn escape_byte(byte: u8) -> List<u8> {
 
 // Escapes the characters that only mean something at the start or the end of a line.
 pub fn escape_ends(pattern: Str) -> Text {
+  claim result == start_escape(pattern) + with_last_space_escaped(pattern)
+
   has_special_start = ["#", "!", byte_order_mark].any(start => pattern.starts_with(start))
   start = if has_special_start { "\\" } else { "" }
   if pattern.strip_suffix(" ") is some(rest) { "{start}{rest}\\ " } else { "{start}{pattern}" }
@@ -61,4 +64,65 @@ proof fn reads_back(name: [u8]) {
   claim literal(name.flat_map(escape_byte)) == some(name)
 
   if name.size > 0 { reads_back(name[1..]) }
+}
+
+// What the proofs about whole lines need to know of an escaped name.
+pub spec fn is_spelling(text: [u8], name: [u8]) -> Bool {
+  literal(text) == some(name)
+    and not (text.has('\n') or text.ends_with("\r"))
+    and text.has(0) == name.has(0)
+    and text.has('/') == name.has('/')
+    and (not text.ends_with(" ")
+      or (name.ends_with(" ") and literal(text[..text.size - 1]) == some(name[..name.size - 1])))
+}
+
+pub spec fn start_escape(pattern: [u8]) -> [u8] {
+  if pattern.starts_with("#") or pattern.starts_with("!") or pattern.starts_with(byte_order_mark) {
+    ['\\']
+  } else {
+    []
+  }
+}
+
+pub spec fn with_last_space_escaped(pattern: [u8]) -> [u8] {
+  if pattern.ends_with(" ") { pattern[..pattern.size - 1] + ['\\', ' '] } else { pattern }
+}
+
+proof fn escapes_spell(name: [u8]) {
+  claim is_spelling(name.flat_map(escape_byte), name)
+  decreases name.size
+
+  reads_back(name)
+  if name.last() is some(last) {
+    rest = name[..name.size - 1]
+    escapes_spell(rest)
+    reads_back(rest)
+    prove name.flat_map(escape_byte) == rest.flat_map(escape_byte) + escape_byte(last)
+  }
+}
+
+// Text with no wildcard doesn't change how what follows it is read.
+pub proof fn literal_then(text: [u8], rest: [u8]) {
+  require literal(text) is not none
+
+  claim literal(text + rest)
+    == if literal(text) is some(a) and literal(rest) is some(b) { some(a + b) } else { none }
+  decreases text.size
+
+  if text.size > 0 {
+    size = if text[0] == '\\' {
+      2
+    } else if text.starts_with(line_feed_set) {
+      line_feed_set.size
+    } else if text.starts_with(carriage_return_set) {
+      carriage_return_set.size
+    } else {
+      1
+    }
+
+    prove size <= text.size and (text + rest)[size..] == text[size..] + rest
+    prove (text + rest).starts_with(line_feed_set) == text.starts_with(line_feed_set)
+    prove (text + rest).starts_with(carriage_return_set) == text.starts_with(carriage_return_set)
+    literal_then(text[size..], rest)
+  }
 }

@@ -1,8 +1,14 @@
 // The patterns that the package can write: what each one matches in a tree, and how it's spelled.
 
-import ./escaping { escape, escape_ends }
-import ./names { GroupId, all_names }
-import ./tree { EntryId, Fate, Tree, root }
+part proofs/spelling
+
+import ./escaping {
+  escape, escape_ends, is_spelling, is_whole_line, literal, literal_then, start_escape,
+  with_last_space_escaped,
+}
+import ./names { GroupId, NamePattern, all_names }
+import ./reading { Name, Place, Reading, has_bare_space, name_of, name_start, place_of, reading }
+import ./tree { EntryId, Fate, Tree, is_linked, prefix, root }
 
 // Some names, either directly in a folder or at any depth below it.
 pub data Pattern { folder: EntryId, is_any_depth: Bool, group: GroupId }
@@ -40,6 +46,11 @@ pub fn Rule.matches(self, tree: Tree) -> List<EntryId> {
 }
 
 pub fn Rule.text(self, tree: Tree) -> Text {
+  // That's the top folder's name, which can't be written.
+  require tree.names.groups[@pattern.group].pattern != :exact("")
+
+  claim reading(result) == some(@meaning(tree))
+
   Pattern { folder, is_any_depth, group } = @pattern
   place = if folder == root { "/" } else { "/{escape(tree.entries[folder].path)}/" }
   name = match tree.names.groups[group].pattern {
@@ -47,6 +58,10 @@ pub fn Rule.text(self, tree: Tree) -> Text {
     :extension(extension) => "*{escape(extension)}"
     :exact(whole) => escape(whole)
   }
+
+  proof names_are_plain(tree, folder, group)
+  proof if folder != root { literal_then(escape(tree.entries[folder].path), "/") }
+  proof bodies_read_back(@meaning(tree), place, name)
 
   body = if @pattern.is_tree_wide() {
     name
@@ -60,4 +75,20 @@ pub fn Rule.text(self, tree: Tree) -> Text {
 
   sign = if @fate == :kept { "!" } else { "" }
   sign + escape_ends(if @is_for_folders { "{body}/" } else { body })
+}
+
+pub spec fn Rule.meaning(self, tree: Tree) -> Reading {
+  Reading {
+    is_exception: @fate == :kept,
+    is_for_folders: @is_for_folders,
+    place: Place {
+      folder: prefix(tree.entries, @pattern.folder),
+      is_any_depth: @pattern.is_any_depth,
+    },
+    name: match tree.names.groups.get(@pattern.group)?.pattern else :anything {
+      :anything => Name { has_star: true, text: [] }
+      :extension(extension) => Name { has_star: true, text: extension.bytes }
+      :exact(whole) => Name { has_star: false, text: whole.bytes }
+    },
+  }
 }
