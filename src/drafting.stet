@@ -3,7 +3,7 @@
 // 2. The required lines, which come late so that they also hold for files that are added later.
 // 3. Corrections, for the entries whose marks contradict the required lines.
 
-import ./lines { Line, own_fates, required_texts }
+import ./lines { Line, are_true_to_text, own_fates, required_texts }
 import ./patterns { Rule }
 import ./planner { plan }
 import ./pruning { without_needless_lines }
@@ -25,10 +25,19 @@ const approaches: List<(Folders, Style)> = [
 // them.
 pub fn choose_lines(tree: Tree, required: [Line]) -> List<Line> {
   claim required_texts(result) == required_texts(required)
+  claim if are_true_to_text(tree, required) { are_true_to_text(tree, result) }
 
   ending = required + corrections(tree, required)
   var drafts = approaches.map(((folders, style)) => draft(tree, [], ending, folders, style))
-  for start in broad_starts(drafts) { drafts.push(draft(tree, start, ending, :exclude, :any_rule)) }
+  for start in broad_starts(drafts) {
+    // The prover can find this by itself, but slowly.
+    invariant every lines in drafts {
+      required_texts(lines) == required_texts(ending)
+        and (are_true_to_text(tree, lines) or not are_true_to_text(tree, ending))
+    }
+
+    drafts.push(draft(tree, start, ending, :exclude, :any_rule))
+  }
 
   drafts.remove(best_position(drafts))
 }
@@ -64,6 +73,7 @@ fn broad_starts(drafts: [List<Line>]) -> List<List<Rule>> {
 // Returns a whole ignore file, by planning what has to go between its start and its ending.
 fn draft(tree: Tree, start: [Rule], ending: [Line], folders: Folders, style: Style) -> List<Line> {
   claim required_texts(result) == required_texts(ending)
+  claim if are_true_to_text(tree, ending) { are_true_to_text(tree, result) }
 
   beginning = start.map(rule => Line.of_rule(tree, rule))
   settled = own_fates(tree, ending)
@@ -79,6 +89,8 @@ fn draft(tree: Tree, start: [Rule], ending: [Line], folders: Folders, style: Sty
 }
 
 fn corrections(tree: Tree, required: [Line]) -> List<Line> {
+  claim required_texts(result).is_empty() and are_true_to_text(tree, result)
+
   // What the required lines don't match will be set right by the first part.
   given = own_fates(tree, required)
   now = List.filled_by(given.size, id => given[id] else tree.entries[id].wanted)
@@ -87,7 +99,7 @@ fn corrections(tree: Tree, required: [Line]) -> List<Line> {
 }
 
 fn plan_lines(tree: Tree, ids: [EntryId], now: [Fate], style: Style) -> List<Line> {
-  claim required_texts(result).is_empty()
+  claim required_texts(result).is_empty() and are_true_to_text(tree, result)
 
   plan(tree, ids, now, style).map(rule => Line.of_rule(tree, rule))
 }

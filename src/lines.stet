@@ -1,6 +1,8 @@
 // Applies the lines of an ignore file to a tree, as git does.
 
+import ./escaping { is_whole_line }
 import ./patterns { Rule }
+import ./reading { reading }
 import ./tree { EntryId, Fate, Tree, root }
 
 pub data Line {
@@ -12,7 +14,32 @@ pub data Line {
 }
 
 pub fn Line.of_rule(tree: Tree, rule: Rule) -> Line {
+  claim is_true_to_text(tree, result) and result.rule is not none
+
   Line { text: rule.text(tree), fate: rule.fate, matches: rule.matches(tree), rule }
+}
+
+// Whether what's recorded of a line is what its text says. For a line that must stay, that leaves
+// out which entries it matches.
+pub spec fn is_true_to_text(tree: Tree, line: Line) -> Bool {
+  opaque
+
+  is_whole_line(line.text)
+    and (line.fate == :kept) == line.text.starts_with("!")
+    and (every id in line.matches { id != root })
+    and (line.rule is none or has_matches_of_text(tree, line))
+}
+
+spec fn has_matches_of_text(tree: Tree, line: Line) -> Bool {
+  meaning = reading(line.text) else return false
+  every id in root + 1..tree.entries.size {
+    line.matches.any(matched => matched == id)
+      == meaning.matches(tree.entries[id].path, tree.entries[id].is_folder)
+  }
+}
+
+pub spec fn are_true_to_text(tree: Tree, lines: [Line]) -> Bool {
+  every line in lines { is_true_to_text(tree, line) }
 }
 
 // The texts of the lines that must stay.

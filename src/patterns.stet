@@ -1,6 +1,6 @@
 // The patterns that the package can write: what each one matches in a tree, and how it's spelled.
 
-part proofs/spelling
+part proofs/matching, proofs/spelling
 
 import ./escaping {
   escape, escape_ends, is_spelling, is_whole_line, literal, literal_then, start_escape,
@@ -8,7 +8,7 @@ import ./escaping {
 }
 import ./names { GroupId, NamePattern, all_names }
 import ./reading { Name, Place, Reading, has_bare_space, name_of, name_start, place_of, reading }
-import ./tree { EntryId, Fate, Tree, is_linked, prefix, root }
+import ./tree { EntryId, Fate, Tree, inside_by_parent, is_linked, prefix, root }
 
 // Some names, either directly in a folder or at any depth below it.
 pub data Pattern { folder: EntryId, is_any_depth: Bool, group: GroupId }
@@ -35,6 +35,14 @@ pub fn enclosing(tree: Tree, ids: [EntryId]) -> Pattern {
 
 // Returns the entries that the rule itself matches, in order.
 pub fn Rule.matches(self, tree: Tree) -> List<EntryId> {
+  claim every id in result { id != root }
+  claim every id in root + 1..tree.entries.size {
+    result.any(matched => matched == id)
+      == @meaning(tree).matches(tree.entries[id].path, tree.entries[id].is_folder)
+  } by {
+    matches_by_path(self, tree, id)
+  }
+
   Pattern { folder, is_any_depth, group } = @pattern
   named = tree.names.groups[group].members
   start = named.partition_point(id => id <= folder)

@@ -1,12 +1,13 @@
 // Removes the lines that an ignore file doesn't need.
 
-import ./lines { Line, required_texts }
+import ./lines { Line, are_true_to_text, required_texts }
 import ./tree { EntryId, Tree, root }
 
 // The lines have to give every file its marked fate, and those that are returned still do. Required
 // lines are never removed.
 pub fn without_needless_lines(tree: Tree, take lines: List<Line>) -> List<Line> {
   claim required_texts(result) == required_texts(old lines)
+  claim if are_true_to_text(tree, old lines) { are_true_to_text(tree, result) }
 
   var trial = Trial.new(tree, lines)
 

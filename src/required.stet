@@ -3,7 +3,7 @@
 import glob
 
 import ./escaping { byte_order_mark, is_whole_line }
-import ./lines { Line, required_texts }
+import ./lines { Line, are_true_to_text, required_texts }
 import ./tree { EntryId, Tree, root }
 
 // Why a pattern can't stay. Each case holds the pattern.
@@ -34,7 +34,9 @@ pub fn required_lines(tree: Tree, patterns: [Str]) -> List<Line> fails BadPatter
       and every at, line in result { line.text == patterns[at] and line.rule is none }
   }
 
-  claim if succeeds { required_texts(result) == patterns }
+  claim if succeeds {
+    required_texts(result) == patterns and are_true_to_text(tree, result)
+  }
 
   for pattern in patterns {
     if not is_one_line(pattern) { fail BadPattern.not_one_line(pattern) }
@@ -54,6 +56,14 @@ pub fn required_lines(tree: Tree, patterns: [Str]) -> List<Line> fails BadPatter
   (matched, _) = partition(tree, patterns, everything)
   var pending: List<(Size, Size, List<EntryId>)> = [(0, patterns.size, matched)]
   while pending.pop() is some((start, end, ids)) {
+    invariant every part in pending {
+      every id in part.2 { id != root }
+    }
+
+    invariant every line in lines {
+      every id in line.matches { id != root }
+    }
+
     if end - start == 1 {
       lines[start].matches = ids
     } else if not ids.is_empty() {
