@@ -8,10 +8,16 @@
 
 pub module
 
+part proofs/decisions
+
 import ./src/drafting { choose_lines }
-import ./src/lines { apply, required_texts }
+import ./src/escaping { is_whole_line }
+import ./src/lines {
+  apply, are_true_to_text, is_as_in_git, is_last_match, is_true_to_text, required_texts,
+}
+import ./src/reading { reading }
 import ./src/required { is_ordinary, required_lines }
-import ./src/tree { Tree, is_tree }
+import ./src/tree { Tree, is_linked, is_tree, prefix, root }
 
 pub type Fate = tree.Fate
 pub type File = tree.File
@@ -56,7 +62,14 @@ pub fn build(files: [File], must_stay: [Str] = []) -> IgnoreFile fails BadTree |
   claim (fails BadTree) == not is_tree(files)
   claim if is_tree(files) and must_stay.all(pattern => is_ordinary(pattern)) { succeeds }
 
+  // This one holds because the call checks it, and would panic.
   claim if succeeds { agrees(files, result.decisions) }
+
+  // The text is just the lines, and each decision is what git makes of them.
+  claim if succeeds { is_made_of(result.text, result.lines) }
+  claim if succeeds {
+    every decided in result.decisions { follows_from(result.lines, decided) }
+  }
 
   // The patterns that must stay are all there, unchanged and in order.
   claim if succeeds {
@@ -73,19 +86,34 @@ pub fn build(files: [File], must_stay: [Str] = []) -> IgnoreFile fails BadTree |
 }
 
 fn describe(marked: Tree, chosen: [lines.Line]) -> IgnoreFile {
+  proved require are_true_to_text(marked, chosen)
+  proved require every id in marked.file_ids {
+    root < id < marked.entries.size and not marked.entries[id].is_folder
+  }
+
+  claim is_made_of(result.text, result.lines)
+  claim every decided in result.decisions { follows_from(result.lines, decided) }
   claim result.lines.filter(line => line.is_required).map(line => line.text)
       == required_texts(chosen) by {
     same_required(chosen, result.lines)
   }
 
   verdicts = apply(marked, chosen)
-  IgnoreFile {
-    text: chosen.map(line => "{line.text}\n").join(""),
+  ended = chosen.map(line => "{line.text}\n")
+  built = IgnoreFile {
+    text: ended.join(""),
     lines: List.filled_by(chosen.size, at => {
       Line { number: at + 1, text: chosen[at].text, is_required: chosen[at].rule is none }
     }),
     decisions: marked.file_ids.map(id => decision(marked, id, verdicts[id])),
   }
+
+  proof text_is_lines(marked, chosen, built.lines, ended)
+  prove every at, id in marked.file_ids { follows_from(built.lines, built.decisions[at]) } by {
+    verdict_follows(marked, chosen, built.lines, verdicts, id)
+  }
+
+  built
 }
 
 fn decision(marked: Tree, id: tree.EntryId, verdict: lines.Verdict) -> Decision {
@@ -107,15 +135,51 @@ fn agrees(files: [File], decisions: [Decision]) -> Bool {
   }
 }
 
-proof fn same_required(chosen: [lines.Line], numbered: [Line]) {
-  require numbered.size == chosen.size
-  require every at, line in numbered {
-    line.text == chosen[at].text and line.is_required == (chosen[at].rule is none)
-  }
+// Whether git would split the text into these lines, with these numbers, and each added line is of
+// a kind that `reading` knows.
+spec fn is_made_of(text: [u8], numbered: [Line]) -> Bool {
+  parts = text.parts('\n')
+  parts.size == numbered.size + 1
+    and parts[numbered.size].is_empty()
+    and every at, line in numbered {
+      line.text == parts[at]
+        and line.number == at + 1
+        and is_whole_line(line.text)
+        and (line.is_required or reading(line.text) is not none)
+    }
+}
 
-  claim numbered.filter(line => line.is_required).map(line => line.text) == required_texts(chosen)
+// Whether git, going down the path, would stop where the decision says, and by its line. This is
+// about the lines' text alone, but it leaves open what a line that must stay matches.
+spec fn follows_from(numbered: [Line], decided: Decision) -> Bool {
+  matched = decided.excluded_folder else decided.path
+  is_folder = decided.excluded_folder is not none
+  can_be_reached(numbered, matched)
+    and can_be_last(numbered, decided.line_number else 0, matched, is_folder)
+    and (decided.fate == :ignored) == ignores(numbered, decided.line_number else 0)
+    and decided.line_number != 0
+    and (not is_folder
+      or (decided.fate == :ignored and decided.path.bytes.starts_with(matched.bytes + "/")))
+}
 
-  if chosen.size > 0 {
-    same_required(chosen[..chosen.size - 1], numbered[..chosen.size - 1])
+// Whether no folder above the path is excluded.
+spec fn can_be_reached(numbered: [Line], path: [u8]) -> Bool {
+  every at, byte in path {
+    byte != '/' or any number in 0..=numbered.size {
+      can_be_last(numbered, number, path[..at], true) and not ignores(numbered, number)
+    }
   }
+}
+
+// Whether this line can match, and no later one has to. The number 0 stands for no line.
+spec fn can_be_last(numbered: [Line], number: Int, path: [u8], is_folder: Bool) -> Bool {
+  0 <= number <= numbered.size and every at, line in numbered {
+    if not line.is_required and at + 1 >= number {
+      reading(line.text) is some(meaning) and meaning.matches(path, is_folder) == (at + 1 == number)
+    }
+  }
+}
+
+spec fn ignores(numbered: [Line], number: Int) -> Bool {
+  numbered.get(number - 1) is some(line) and not line.text.starts_with("!")
 }
