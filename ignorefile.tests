@@ -27,6 +27,7 @@ test "a shared extension, name or folder gets one line" {
 test "a line reaches no further than it has to" {
   expect written("+a/a.c -a/a.o -a/b.o +b/b.c") == "/a/*.o"
   expect written("+a/a.c -a/a.o +a/b/b.c -a/b/b.o +c.c") == "/a/**/*.o"
+  expect written("+a -x/a/1 -x/c/2 -c") == "/c /x/"
 }
 
 test "an exception is used only if it shortens the list" {
@@ -48,6 +49,10 @@ test "a tree-wide rule and an emptied folder may overlap" {
   expect written("{logs} -tmp/1.c -tmp/2.log -tmp/3 -tmp/4 +tmp/keep") == "*.log /tmp/* !/tmp/keep"
 }
 
+test "a rule for any depth in one folder may overlap another rule" {
+  expect written("-1.o -b/1.c -b/2.o/2.c -2.o/2.o/3.o +b/b/4.o/a") == "/b/**/*.c /*.o"
+}
+
 test "an extension can stand in for the folders that hold nothing else" {
   expect written("+a/a.jpg -a/x/1.raw +b/b.jpg -b/y/2.raw -z/3.raw") == "*.raw"
 }
@@ -60,6 +65,8 @@ test "required lines stay as they are, even if they match nothing" {
 test "required lines do the work that they can" {
   expect written("+a.c -a.o -obj/b.o", ["*.[oa]"]) == "*.[oa]"
   expect written("+a -log/1 -log/2 +log/.keep", ["!.keep"]) == "/log/* !.keep"
+  expect written("-a -b/core", ["core"]) == "/a core"
+  expect written("-a/1 -b", ["!a"]) == "* !a"
 }
 
 test "a mark overrules a required line" {
@@ -71,6 +78,7 @@ test "a mark overrules a required line" {
 test "a correction doesn't undo required lines wholesale" {
   expect written("+a.log +b.tmp", ["*.log", "*.tmp", ".env"]) == "*.log *.tmp .env !/a.log !/b.tmp"
   expect written("+a/1.key +b/2.key", ["*.key"]) == "*.key !/a/1.key !/b/2.key"
+  expect written("-a.c -b.c", ["!a.*"]) == "/b.c !a.* /a.c"
 }
 
 test "a folder that a required line excludes is brought back for a kept file" {
@@ -88,7 +96,7 @@ test "stars that git and its manual disagree on are refused" {
 }
 
 test "other double stars are accepted" {
-  pattern = each("b**", "b**/", "/b/**", "**/b", "!**/b", "/b**.o", "/*b**", "# /b**")
+  pattern = each("b**", "b**/", "/b/**", "**/b", "!**/b", "/b**.o", "/*b**", `/\b**`, "# /b**")
   expect build([], [pattern]).text == "{pattern}\n"
 }
 
@@ -116,6 +124,17 @@ test "each decision names its line, and the folder that it excludes" {
 test "a refusal says which path is at fault" {
   expect build(marked("+a/../b")) fails BadTree.bad_path("a/../b")
   expect "{BadTree.marked_both_ways("a")}" == `"a" is marked as both kept and ignored`
+  problem = each(BadTree.bad_path("a/b"), BadTree.both_file_and_folder("a/b"))
+  expect "{problem}".starts_with(`"a/b" is`)
+}
+
+test "a refusal says which pattern is at fault" {
+  problem = each(
+    BadPattern.not_one_line("a"),
+    BadPattern.ambiguous_stars("a"),
+    BadPattern.ambiguous_space("a"),
+  )
+  expect "{problem}".starts_with(`"a" has`)
 }
 
 test "the final check rejects a wrong fate, a wrong path and a missing file" {

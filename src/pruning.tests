@@ -27,3 +27,15 @@ test "an exception goes with the line that it was an exception to" {
 
   expect without_needless_lines(tree, lines).map(line => line.text) == ["/b"]
 }
+
+test "a line goes if only a later, needless one gave it work" {
+  files = marked("+a.c -a.o -obj/b.o")
+  tree = Tree.new(files)
+  lines: List<Line> = [
+    line_for(tree, :ignored, ["obj"]),
+    line_for(tree, :ignored, ["a.o", "obj/b.o"]),
+    line_for(tree, :kept, ["obj/b.o"]),
+  ]
+
+  expect without_needless_lines(tree, lines).map(line => line.text) == ["*.o"]
+}

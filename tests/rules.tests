@@ -1,6 +1,6 @@
 // Tries the rules in NOTES.md on random trees.
 
-import ignorefile { File, build }
+import ignorefile { File, Line, build }
 import random
 
 import ./samples { any_files, any_required }
@@ -21,6 +21,19 @@ fn check_rules(files: [File], required: [Str]) {
     others = built.lines.filter(other => other.number != at + 1).map(other => other.text)
     expect line.is_required or not is_exact(others.join("\n"), files)
   }
+
+  check_ending(built.lines)
+}
+
+// The required lines are together, and each line after them names a place, and an extension or a
+// name.
+fn check_ending(lines: [Line]) {
+  first = lines.find_where(line => line.is_required) else return
+  for line in lines[first + lines.count(line => line.is_required)..] {
+    pattern = line.text.trim_prefix("!").trim_suffix("/")
+    expect not line.is_required and pattern.starts_with("/")
+    expect not (pattern.ends_with("/*") or pattern.ends_with("/**"))
+  }
 }
 
 test "the text ignores just the marked files, by the reported lines, with none to spare" (
@@ -29,6 +42,29 @@ test "the text ignores just the marked files, by the reported lines, with none t
   var rng = random.new(seed)
   files = any_files(edit rng)
   check_rules(files, any_required(edit rng))
+}
+
+test "the rules hold for every marking of a small tree, whatever two lines must stay" {
+  paths = ["a", "b.o", "x/a", "x/y/b.o", "z/a"]
+  patterns = ["*", "!*", "*/", "!*/", "*.o", "!a", "/x/*", "!/x/**"]
+  required = [patterns[each(0..patterns.size)], patterns[each(0..patterns.size)]]
+  for marks in 0..1 << paths.size {
+    files = List.filled_by(paths.size, at => {
+      File { path: paths[at], fate: if ((marks >> at) & 1) == 0 { :kept } else { :ignored } }
+    })
+
+    check_rules(files, required)
+  }
+}
+
+test "listing a file twice doesn't change the text, and gets it two decisions" (seed: u32) {
+  var rng = random.new(seed)
+  files = any_files(edit rng)
+  required = any_required(edit rng)
+  once = build(files, required)
+  twice = build(files + files, required)
+  expect twice.text == once.text
+  expect twice.decisions == once.decisions + once.decisions
 }
 
 test "the order of the files doesn't change the text" (seed: u32) {
