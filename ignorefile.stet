@@ -12,12 +12,10 @@ part proofs/decisions
 
 import ./src/drafting { choose_lines }
 import ./src/escaping { is_whole_line }
-import ./src/lines {
-  apply, are_true_to_text, is_as_in_git, is_last_match, is_true_to_text, required_texts,
-}
+import ./src/lines { apply, are_true_to_text, is_as_in_git, required_texts }
 import ./src/reading { reading }
 import ./src/required { is_ordinary, required_lines }
-import ./src/tree { Tree, is_linked, is_tree, prefix, root }
+import ./src/tree { Tree, is_linked, is_tree, root }
 
 pub type Fate = tree.Fate
 pub type File = tree.File

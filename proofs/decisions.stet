@@ -31,8 +31,6 @@ proof fn lines_split(ended: [[u8]], texts: [[u8]], rest: [u8]) {
   if texts.size > 0 {
     last = texts.size - 1
     lines_split(ended[..last], texts[..last], texts[last] + ['\n'] + rest)
-    parts_join(texts[last], '\n', rest)
-    prove ended.join("") + rest == ended[..last].join("") + (texts[last] + ['\n'] + rest)
   }
 }
 
@@ -45,8 +43,6 @@ proof fn text_is_lines(marked: Tree, chosen: [lines.Line], numbered: [Line], end
 
   prove every line in chosen {
     is_whole_line(line.text) and (line.rule is none or reading(line.text) is not none)
-  } by {
-    unfold is_true_to_text(marked, line)
   }
 
   lines_split(ended, chosen.map(line => line.text), [])
@@ -54,53 +50,6 @@ proof fn text_is_lines(marked: Tree, chosen: [lines.Line], numbered: [Line], end
 
 spec fn number_of(position: Size?) -> Int {
   if position is some(at) { at + 1 } else { 0 }
-}
-
-// The last line to have an entry among its matches is the last whose text matches it.
-proof fn last_by_text(marked: Tree, chosen: [lines.Line], numbered: [Line], id: Int, last: Size?) {
-  require are_true_to_text(marked, chosen), is_numbering(chosen, numbered)
-  require root < id < marked.entries.size, is_last_match(chosen, id, last)
-
-  claim can_be_last(
-    numbered,
-    number_of(last),
-    marked.entries[id].path,
-    marked.entries[id].is_folder,
-  )
-  claim ignores(numbered, number_of(last)) == (last is some(at) and chosen[at].fate == :ignored)
-
-  entry = marked.entries[id]
-  prove every line in chosen {
-    (line.fate == :kept) == line.text.starts_with("!")
-      and (line.rule is none
-        or (reading(line.text) is some(meaning)
-          and meaning.matches(entry.path, entry.is_folder)
-            == line.matches.any(matched => matched == id)))
-  } by {
-    unfold is_true_to_text(marked, line)
-  }
-}
-
-proof fn one_level_down(numbered: [Line], folder: [u8], name: [u8], number: Int) {
-  require can_be_reached(numbered, folder), not name.has('/')
-  require can_be_last(numbered, number, folder, true), not ignores(numbered, number)
-
-  claim can_be_reached(numbered, folder + "/" + name)
-
-  path = folder + "/" + name
-  prove every at, byte in path {
-    byte != '/' or any n in 0..=numbered.size {
-      can_be_last(numbered, n, path[..at], true) and not ignores(numbered, n)
-    }
-  } by {
-    if at < folder.size {
-      prove path[..at] == folder[..at] and byte == folder[at]
-    } else if at == folder.size {
-      prove path[..at] == folder
-    } else {
-      prove byte == name[at - folder.size - 1]
-    }
-  }
 }
 
 // An entry's verdict comes from the first excluded folder above it, or else from itself.
@@ -131,22 +80,5 @@ proof fn verdict_follows(
 
   parent = marked.entries[id].parent
   prove is_linked(marked.entries, id) and is_as_in_git(marked, chosen, verdicts, id)
-  if parent == root {
-    prove is_as_in_git(marked, chosen, verdicts, root)
-    if verdicts[root].line is some(at) { prove is_true_to_text(marked, chosen[at]) }
-    prove verdicts[root].fate == :kept
-    prove can_be_reached(numbered, marked.entries[id].path)
-  } else {
-    verdict_follows(marked, chosen, numbered, verdicts, parent)
-    if verdicts[parent].fate == :kept {
-      one_level_down(
-        numbered,
-        marked.entries[parent].path,
-        marked.entries[id].name,
-        number_of(verdicts[parent].line),
-      )
-    }
-  }
-
-  if verdicts[parent].fate == :kept { last_by_text(marked, chosen, numbered, id, verdict.line) }
+  if parent != root { verdict_follows(marked, chosen, numbered, verdicts, parent) }
 }

@@ -16,7 +16,6 @@ pub fn escape(name: Str) -> Text {
   claim not result.has('\n')
   claim is_spelling(result, name) by { escapes_spell(name.bytes) }
 
-  proof reads_back(name.bytes)
   name.bytes.flat_map(escape_byte).into_text() else panic("only ASCII bytes were replaced")
 }
 
@@ -120,9 +119,7 @@ pub proof fn literal_then(text: [u8], rest: [u8]) {
       1
     }
 
-    prove size <= text.size and (text + rest)[size..] == text[size..] + rest
     prove (text + rest).starts_with(line_feed_set) == text.starts_with(line_feed_set)
-    prove (text + rest).starts_with(carriage_return_set) == text.starts_with(carriage_return_set)
     literal_then(text[size..], rest)
   }
 }

@@ -69,8 +69,6 @@ pub fn apply(tree: Tree, lines: [Line]) -> List<Verdict> {
 
   var verdicts = List<Verdict>()
   for id, line in last_matches(tree.entries.size, lines) {
-    invariant verdicts.size == id
-
     parent = tree.entries[id].parent
     if id != root and verdicts[parent].fate == :ignored {
       verdicts.push(verdicts[parent])

@@ -49,7 +49,6 @@ pub fn Names.new(names: [Str]) -> Names {
           )
       }
 
-      invariant every done in patterns[..level] { members.has(done) }
       invariant every other: NamePattern {
         if is_offered(other) and not members.has(other) {
           every earlier in 0..position { not other.fits(names[earlier]) }

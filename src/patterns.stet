@@ -6,9 +6,9 @@ import ./escaping {
   escape, escape_ends, is_spelling, is_whole_line, literal, literal_then, start_escape,
   with_last_space_escaped,
 }
-import ./names { GroupId, NamePattern, all_names }
+import ./names { GroupId, all_names }
 import ./reading { Name, Place, Reading, has_bare_space, name_of, name_start, place_of, reading }
-import ./tree { EntryId, Fate, Tree, inside_by_parent, is_linked, prefix, root }
+import ./tree { EntryId, Fate, Tree, prefix, root }
 
 // Some names, either directly in a folder or at any depth below it.
 pub data Pattern { folder: EntryId, is_any_depth: Bool, group: GroupId }

@@ -17,8 +17,6 @@ pub fn without_needless_lines(tree: Tree, take lines: List<Line>) -> List<Line> 
   is_removed = take trial.is_removed
   var needed = List<Line>()
   for position, line in take lines {
-    invariant required_texts(needed) == required_texts((old lines)[..position])
-
     if not is_removed[position] { needed.push(line) }
   }
 

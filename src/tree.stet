@@ -95,14 +95,13 @@ fn finish_folders(edit entries: List<Entry>) {
   claim have_same_paths(entries, old entries)
 
   for id in reverse 1..entries.size {
-    invariant have_same_paths(entries, old entries)
+    // An end never goes past what's in its folder, and reaches all of that which has been visited.
     invariant every folder in 0..entries.size { ends_inside(entries, folder) }
     invariant every done in id..entries.size {
       if done != root { entries[done].end <= entries[entries[done].parent].end }
     }
 
     Entry { parent, end, wanted, .. } = entries[id]
-    proof end_is_inside_parent(entries, id)
     entries[parent].end = max(entries[parent].end, end)
     if wanted == :kept { entries[parent].wanted = :kept }
   }
@@ -125,7 +124,6 @@ fn depth_first_order(files: [File]) -> List<Int> {
   }
 
   keys = files.map(file => file.path.replace("/", "\0"))
-  prove every at, file in files { keys[at] == key(file.path) } by { replace_gives_key(file.path) }
   List.filled_by(files.size, position => position).sorted_by(position => keys[position][..])
 }
 
@@ -155,8 +153,6 @@ fn add_file(edit entries: List<Entry>, file: File) -> EntryId fails BadTree {
 
   spec var child = parent
   while parent != root and not is_inside(file.path, entries[parent].path) {
-    invariant 0 <= parent < entries.size
-      and (last.path.bytes + "/").starts_with(prefix(entries, parent))
     invariant parent == entries.size - 1
       or (root < child < entries.size
         and entries[child].parent == parent
@@ -169,7 +165,6 @@ fn add_file(edit entries: List<Entry>, file: File) -> EntryId fails BadTree {
 
   if not entries[parent].is_folder { fail :both_file_and_folder(entries[parent].path) }
 
-  proof order_is_total(last.path, file.path)
   proof first_name_is_new(entries, parent, child, file.path)
   add_names(edit entries, parent, file)
 }
@@ -187,9 +182,6 @@ fn add_names(edit entries: List<Entry>, folder: EntryId, file: File) -> EntryId 
 
   var parent = folder, start = if folder == root { 0 } else { entries[folder].path.size + 1 }
   for name in file.path[start..].split('/') {
-    invariant are_in_order(entries)
-      and are_unfinished(entries)
-      and (old entries).is_prefix_of(entries)
     invariant if start <= file.path.size {
       can_go_on(entries, parent, file.path)
         and start == prefix(entries, parent).size

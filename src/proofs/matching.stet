@@ -14,13 +14,4 @@ proof fn matches_by_path(rule: Rule, tree: Tree, id: Int) {
       and folder < id < tree.entries[folder].end
       and (rule.pattern.is_any_depth or entry.parent == folder)
       and (entry.is_folder or not rule.is_for_folders))
-
-  group = tree.names.groups[rule.pattern.group]
-  prove is_linked(tree.entries, id)
-  name_starts_after(prefix(tree.entries, entry.parent), entry.name)
-  prove entry.path.bytes[name_start(entry.path)..] == entry.name
-  prove group.members.any(member => member == id) == group.pattern.fits(entry.name)
-  prove (folder < id < tree.entries[folder].end)
-    == entry.path.bytes.starts_with(prefix(tree.entries, folder))
-  if folder < id < tree.entries[folder].end { inside_by_parent(tree.entries, folder, id) }
 }

@@ -24,13 +24,6 @@ proof fn names_are_plain(tree: Tree, folder: Int, group: Int) {
   claim if tree.names.groups[group].pattern is :extension(text) | :exact(text) {
     not (text.has('/') or text.has(0))
   }
-
-  if folder != root { prove is_linked(tree.entries, folder) }
-  if tree.names.groups[group].members.first() is some(id) {
-    prove id < tree.entries.size and tree.names.groups[group].pattern.fits(tree.entries[id].name)
-    if id != root { prove is_linked(tree.entries, id) }
-    prove not (tree.entries[id].name.has('/') or tree.entries[id].name.has(0))
-  }
 }
 
 proof fn place_reads_back(text: [u8], folder: [u8]) {
@@ -40,20 +33,12 @@ proof fn place_reads_back(text: [u8], folder: [u8]) {
   claim place_of("/" + text + "**/") == some(Place { folder, is_any_depth: true })
 
   literal_then(text, "**/")
-  head = "/" + text + "**/"
-  prove ("/" + text)[1..] == text
-  prove head[1..] == text + "**/" and head[1..head.size - 3] == text and head.ends_with("/**/")
 }
 
 proof fn name_starts_after(head: [u8], last: [u8]) {
   require head.is_empty() or head.ends_with("/"), not last.has('/')
 
   claim name_start(head + last) == head.size
-
-  if head.size > 0 { prove (head + last)[head.size - 1] == '/' }
-  if (head + last).find_last('/') is some(at) and at >= head.size {
-    prove last[at - head.size] == '/'
-  }
 }
 
 // A line is split where it was joined.
@@ -74,14 +59,11 @@ proof fn parts_read_back(wanted: Reading, head: [u8], last: [u8]) {
   unsigned = pattern + only_if(wanted.is_for_folders, "/")
   line = only_if(wanted.is_exception, "!") + unsigned
   name_starts_after(head, last)
-  prove start_escape(unsigned).is_empty()
   prove is_whole_line(line) and not line.starts_with("#")
   prove line.starts_with("!") == wanted.is_exception
   prove unsigned == if wanted.is_exception { line[1..] } else { line }
   prove unsigned.ends_with("/") == wanted.is_for_folders
-  prove pattern == if wanted.is_for_folders { unsigned[..unsigned.size - 1] } else { unsigned }
   prove pattern[..head.size] == head and pattern[head.size..] == last
-  prove reading(line) == some(wanted)
 }
 
 proof fn everything_reads_back(wanted: Reading, head: [u8]) {
@@ -91,8 +73,6 @@ proof fn everything_reads_back(wanted: Reading, head: [u8]) {
   claim reading(line_from(wanted, head + "**")) == some(wanted)
 
   parts_read_back(wanted, head, "**")
-  prove line_from(wanted, head + "**")
-    == only_if(wanted.is_exception, "!") + head + "**" + only_if(wanted.is_for_folders, "/")
 }
 
 // Whether this can follow a star, or be a whole name, even at the end of a line.
@@ -110,9 +90,6 @@ proof fn last_space_reads_back(text: [u8], name: [u8]) {
     rest = text[..text.size - 1]
     literal_then(rest, ['\\', ' '])
     literal_then(rest, ['\\'])
-    prove literal(['\\', ' ']) == some([' '])
-    prove (rest + ['\\', ' '])[..text.size] == rest + ['\\']
-    prove name == name[..name.size - 1] + [' ']
   }
 }
 
@@ -120,8 +97,6 @@ proof fn start_reads_back(text: [u8]) {
   require text.size > 0, text[0] is '#' | '!' | 0xef
 
   claim literal(['\\'] + text) == literal(text)
-
-  prove (['\\'] + text)[2..] == text[1..]
 }
 
 // The last name of a line, as Rule.text leaves it.
@@ -133,19 +108,8 @@ proof fn name_reads_back(wanted: Name, start: [u8], text: [u8]) {
   claim name_of(start + text) == some(wanted) and start + text != "**"
   claim if is_closed(text, wanted.text) { not has_bare_space(start + text) }
 
-  prove not text.starts_with("*")
-
   last = start + text
   if wanted.has_star { prove last[1..] == text } else if start.size > 0 { start_reads_back(text) }
-  if text.ends_with(" ") {
-    rest = text[..text.size - 1]
-    prove last[..last.size - 1] == start + rest
-    if wanted.has_star {
-      prove (start + rest)[1..] == rest
-    } else if start.size > 0 {
-      start_reads_back(rest)
-    }
-  }
 }
 
 proof fn line_reads_back(wanted: Reading, head: [u8], text: [u8]) {
@@ -193,7 +157,6 @@ proof fn bodies_read_back(wanted: Reading, place: [u8], name: [u8]) {
 
   star = only_if(wanted.name.has_star, "*")
   prove name == star + text and place == "/" + place[1..]
-  prove wanted.name.has_star or wanted.name.text.size > 0
   place_reads_back(place[1..], wanted.place.folder)
   if wanted.place.is_any_depth {
     line_reads_back(wanted, place + "**/", text)

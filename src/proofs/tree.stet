@@ -9,19 +9,6 @@ spec fn are_in_order(entries: [Entry]) -> Bool {
   }
 }
 
-// Of two names in one folder that both lead to a path, neither can be longer.
-proof fn one_way_down(start: [u8], a: [u8], b: [u8], path: [u8]) {
-  require not a.has('/'), not b.has('/')
-  require path.starts_with(start + a + "/"), path.starts_with(start + b + "/")
-
-  claim a == b
-
-  prove path[start.size + a.size] == '/' and path[start.size + b.size] == '/'
-
-  if a.size < b.size { prove path[start.size + a.size] == b[a.size] }
-  if b.size < a.size { prove path[start.size + b.size] == a[b.size] }
-}
-
 // The folder that a path leaves the last one at has no entry yet for the path's next name.
 proof fn branch_is_new(start: [u8], old_name: [u8], name: [u8], last: [u8], path: [u8]) {
   require not last.has(0), not path.has(0), not old_name.has('/'), not name.has('/')
@@ -33,10 +20,7 @@ proof fn branch_is_new(start: [u8], old_name: [u8], name: [u8], last: [u8], path
   claim is_before(last, start + name)
 
   if path != start + name and not is_before(last, start + name) {
-    prove not (start + name).has(0)
-    order_is_total(last, start + name)
     if last != start + name { between_is_inside(start + name, last, path) }
-    one_way_down(start, old_name, name, last + "/")
   }
 }
 
@@ -65,13 +49,7 @@ proof fn name_is_not_empty(path: [u8], start: Int) {
 
   claim name_end(path, start) > start
 
-  if start > 0 {
-    parts_join(path[..start - 1], '/', path[start..])
-    prove path == path[..start - 1] + ['/'] + path[start..]
-    prove path.parts('/')[path[..start - 1].parts('/').size] == path[start..].parts('/')[0]
-  }
-
-  prove path[start..].parts('/')[0] != ""
+  if start > 0 { parts_join(path[..start - 1], '/', path[start..]) }
 }
 
 proof fn first_name_is_new(entries: [Entry], folder: Int, child: Int, path: [u8]) {
@@ -87,13 +65,7 @@ proof fn first_name_is_new(entries: [Entry], folder: Int, child: Int, path: [u8]
 
   start = prefix(entries, folder)
   end = name_end(path, start.size)
-  name_is_not_empty(path, start.size)
-  prove path[..end] == start + path[start.size..end]
-  if entries.size == 1 {
-    prefix_is_before([], path[..end])
-  } else {
-    prove is_linked(entries, child) and is_linked(entries, entries.size - 1)
-    prove end == path.size or path[..end + 1] == path[..end] + "/"
+  if entries.size > 1 {
     branch_is_new(
       start,
       entries[child].name,
@@ -113,19 +85,9 @@ proof fn name_is_added(entries: [Entry], entry: Entry, path: [u8]) {
   claim are_in_order(entries + [entry])
   claim if entry.is_folder { can_go_on(entries + [entry], entries.size, path) }
 
-  longer = entries + [entry]
   name_is_not_empty(path, prefix(entries, entry.parent).size)
-  prove every id in root + 1..entries.size { is_linked(longer, id) } by {
-    prove is_linked(entries, id)
-  }
-
-  prove is_linked(longer, entries.size)
-  prove every earlier in entries { is_before(earlier.path, entry.path) } by {
-    less_order(key(entries[entries.size - 1].path), key(earlier.path), key(entry.path))
-  }
 
   if entry.is_folder {
-    prove path.starts_with(entry.path.bytes + "/")
     prefix_is_before(entry.path, path[..name_end(path, entry.path.size + 1)])
   }
 }
@@ -149,12 +111,6 @@ spec fn ends_inside(entries: [Entry], folder: Int) -> Bool {
       or entries[entries[folder].end - 1].path.bytes.starts_with(prefix(entries, folder)))
 }
 
-proof fn end_is_inside_parent(entries: [Entry], id: Int) {
-  require is_linked(entries, id), ends_inside(entries, id)
-
-  claim entries[entries[id].end - 1].path.bytes.starts_with(prefix(entries, entries[id].parent))
-}
-
 // What's in a folder is either directly in it, or in something that's in it.
 pub proof fn inside_by_parent(entries: [Entry], folder: Int, id: Int) {
   require are_linked(entries),
@@ -167,29 +123,6 @@ pub proof fn inside_by_parent(entries: [Entry], folder: Int, id: Int) {
   claim (parent == folder) == not entries[id].path.bytes[prefix(entries, folder).size..].has('/')
   claim parent == folder
     or (parent != root and entries[parent].path.bytes.starts_with(prefix(entries, folder)))
-
-  prove is_linked(entries, id)
-  last_slash(prefix(entries, folder), prefix(entries, parent), entries[id].name)
-  if prefix(entries, folder).size == prefix(entries, parent).size {
-    prove prefix(entries, folder) == prefix(entries, parent)
-    prove entries[folder].path == entries[parent].path
-  }
-}
-
-proof fn last_slash(outer: [u8], inner: [u8], name: [u8]) {
-  require outer.is_empty() or outer.ends_with("/"), inner.is_empty() or inner.ends_with("/")
-  require (inner + name).starts_with(outer), not name.has('/')
-
-  claim inner.starts_with(outer)
-  claim (inner + name)[outer.size..].has('/') == (outer.size < inner.size)
-
-  if outer.size > inner.size {
-    prove name[outer.size - 1 - inner.size] == outer[outer.size - 1]
-  }
-
-  if outer.size < inner.size {
-    prove (inner + name)[outer.size..][inner.size - 1 - outer.size] == '/'
-  }
 }
 
 proof fn only_folders_hold(entries: [Entry], folder: Int, id: Int) {
@@ -208,8 +141,6 @@ proof fn only_folders_hold(entries: [Entry], folder: Int, id: Int) {
 
   decreases id
 
-  inside_by_parent(entries, folder, id)
-  prove is_linked(entries, id)
   if entries[id].parent != folder { only_folders_hold(entries, folder, entries[id].parent) }
 }
 
@@ -221,19 +152,16 @@ proof fn ends_are_right(entries: [Entry]) {
 
   claim are_distinct(entries) and have_right_ends(entries)
 
-  prove are_distinct(entries)
   prove every folder in 0..entries.size {
     every id in root + 1..entries.size {
       (folder < id < entries[folder].end)
         == entries[id].path.bytes.starts_with(prefix(entries, folder))
     }
   } by {
-    prove ends_inside(entries, folder) and ends_inside(entries, id)
     if entries[id].path.bytes.starts_with(prefix(entries, folder)) {
       only_folders_hold(entries, folder, id)
     } else if folder < id < entries[folder].end {
       last = entries[folder].end - 1
-      prove is_linked(entries, id) and is_linked(entries, last)
       between_is_inside(entries[folder].path, entries[id].path, entries[last].path)
     }
   }
@@ -248,7 +176,6 @@ proof fn entries_make_a_tree(entries: [Entry], files: [File], ids: [EntryId]) {
   prove every at, file in files {
     every other_at, other in files { not clash(other.path, other.fate, file) }
   } by {
-    prove is_entry_of(entries, ids[at], file) and is_entry_of(entries, ids[other_at], other)
     if file.path.bytes.starts_with(other.path.bytes + "/") {
       only_folders_hold(entries, ids[other_at], ids[at])
     }
