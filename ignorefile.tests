@@ -27,7 +27,7 @@ test "a shared extension, name or folder gets one line" {
 test "a line reaches no further than it has to" {
   expect written("+a/a.c -a/a.o -a/b.o +b/b.c") == "/a/*.o"
   expect written("+a/a.c -a/a.o +a/b/b.c -a/b/b.o +c.c") == "/a/**/*.o"
-  expect written("+a -x/a/1 -x/c/2 -c") == "/c /x/"
+  expect written("+a/a.c -a/1.o -a/2.o/b -2.o +b.o") == "/2.o /a/*.o"
 }
 
 test "an exception is used only if it shortens the list" {
