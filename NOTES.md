@@ -8,6 +8,9 @@
 - **Where do those patterns go?** After the package's own lines, so that they also hold for files
   that are added later. Only the lines that overrule them come after them.
 - **How short is "short"?** The shortest list is too costly to find in general, so it isn't promised.
+  Nor is the one with the fewest exceptions: that preference is among the lists that are tried.
+- **What if git and its manual read a required pattern differently?** It's refused, since a kept
+  file could be lost. The other choice, to follow one version of git, wasn't taken.
 
 ## Rules that must always hold
 1. The file ignores every file that I marked as ignored, and none that I marked as kept.
