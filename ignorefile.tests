@@ -57,6 +57,18 @@ test "an extension can stand in for the folders that hold nothing else" {
   expect written("+a/a.jpg -a/x/1.raw +b/b.jpg -b/y/2.raw -z/3.raw") == "*.raw"
 }
 
+test "a shared folder name can stand in for the folders that hold nothing else" {
+  expect written("-a/cache/1 -b/cache/2 -c/cache/3 +x/4 +y/5 +z/6") == "cache/"
+}
+
+test "an extension can stand in for some folders while another is excluded whole" {
+  projects = ["a", "b", "c", "d"].map(name => {
+    "+{name}/1.c +{name}/src/2.c -{name}/{name}_out/{name}.o -vendor/{name} -vendor/{name}.c"
+  })
+
+  expect written(projects.join(" ")) == "*.o /vendor/"
+}
+
 test "required lines stay as they are, even if they match nothing" {
   expect build(marked("+a -b"), ["# Secrets", "", "*.key  ", "["]).text
     == "/b\n# Secrets\n\n*.key  \n[\n"
