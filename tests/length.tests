@@ -3,7 +3,7 @@
 import ignorefile { build }
 import random
 
-import ./samples { marked_by, pick, project_paths }
+import ./samples { marked_by, pick, project_paths, sparse_paths }
 
 const single_lines: List<Text> = [
   "*.o", "*.js", "*.min.js", ".env", "cache/", "/build/", "/src/*.c", "/src/*/", "/lib/**/*.png",
@@ -31,4 +31,17 @@ test "the list is no longer than a handwritten one" {
   var rng = random.new(each(0..10))
   files = marked_by(handwritten.replace(" ", "\n"), project_paths(edit rng, 300))
   expect build(files).lines.size <= handwritten.words().count()
+}
+
+const sparse_lines: List<Text> = [
+  "*.o", "README", "cache/", "/vendor/", "/docs/**/*.c", "/docs/**/lib/",
+]
+
+test "what up to three lines can say takes no more, however many folders they empty" {
+  handwritten = sparse_lines.filter(_ => each(false, true))
+  if handwritten.size > 3 { return }
+
+  var rng = random.new(each(0..10))
+  files = marked_by(handwritten.join("\n"), sparse_paths(edit rng, 300))
+  expect build(files).lines.size <= handwritten.size
 }

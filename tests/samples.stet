@@ -125,6 +125,16 @@ pub fn project_paths(edit rng: random.Rng, count: Size) -> List<Text> {
   paths.keys()
 }
 
+// Returns the paths of many small projects or albums, in which most folders have a name of their
+// own and hold just one thing. So ignoring a name or an extension empties many of them.
+pub fn sparse_paths(edit rng: random.Rng, count: Size) -> List<Text> {
+  List.filled_by(count, n => {
+    var path = pick(edit rng, ["", "", "docs/", "vendor/"]) + "project{rng.below(count / 3)}/"
+    for _ in 0..rng.below(3) { path.add(pick(edit rng, ["cache/", "lib/", "a{n}/", "b{n}/"])) }
+    path + pick(edit rng, ["README", "tool{n}", "file{n}.c", "file{n}.o", "file{n}.o"])
+  })
+}
+
 pub fn pick(edit rng: random.Rng, choices: [Text]) -> Text { choices[rng.below(choices.size)] }
 
 // Marks the paths as an ignore file would.
