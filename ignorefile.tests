@@ -59,6 +59,8 @@ test "an extension can stand in for the folders that hold nothing else" {
 
 test "a shared folder name can stand in for the folders that hold nothing else" {
   expect written("-a/cache/1 -b/cache/2 -c/cache/3 +x/4 +y/5 +z/6") == "cache/"
+  expect written("-a/cache/1 +b/cache -c/cache/2 +d/cache -e/cache/3") == "cache/"
+  expect written("-a/cache/1 -a/2.o -b/cache/3 -b/4.o +x/5 +y/6", ["*.o"]) == "cache/ *.o"
 }
 
 test "an extension can stand in for some folders while another is excluded whole" {

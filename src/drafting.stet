@@ -8,16 +8,22 @@ import ./patterns { Rule }
 import ./planner { plan }
 import ./pruning { without_needless_lines }
 import ./regions { Style }
+import ./savings { has_better_names_inside }
 import ./tree { EntryId, Fate, Tree, root }
 
 // How a folder of ignored files is dealt with, if it isn't already.
-type Folders = exclude | ignore_contents
+type Folders =
+  | exclude
+  | ignore_contents
+  // It's excluded, unless names that it shares with other folders cover all that's in it.
+  | by_shared_names
 
 // No one way of planning is best for every tree. On a tie, the earlier one wins.
 const approaches: List<(Folders, Style)> = [
   (:exclude, :any_rule),
   (:exclude, :names_first),
   (:ignore_contents, :any_rule),
+  (:by_shared_names, :names_first),
 ]
 
 // The planner only nests its rules, but people often write ones that cross, as `*.log` and `/tmp/*`
@@ -79,11 +85,7 @@ fn draft(tree: Tree, start: [Rule], ending: [Line], folders: Folders, style: Sty
   settled = own_fates(tree, ending)
   so_far = own_fates(tree, beginning)
   now = List.filled_by(settled.size, id => settled[id] else so_far[id] else :kept)
-  may_open = match folders {
-    :exclude => already_emptied(tree, now)
-    :ignore_contents => covered_folders(tree, settled.map(fate => fate else :ignored))
-  }
-
+  may_open = folders_to_open(tree, folders, settled, now)
   middle = plan_lines(tree, goals(tree, settled, may_open), now, style)
   without_needless_lines(tree, beginning + middle + ending)
 }
@@ -119,6 +121,17 @@ fn goals(tree: Tree, settled: [Fate?], may_open: [Bool]) -> List<EntryId> {
   }
 
   found
+}
+
+// Says for each entry whether, if it's a folder of ignored files, to plan for what's in it instead.
+fn folders_to_open(tree: Tree, folders: Folders, settled: [Fate?], now: [Fate]) -> List<Bool> {
+  if folders == :exclude { return already_emptied(tree, now) }
+
+  can_be_emptied = covered_folders(tree, settled.map(fate => fate else :ignored))
+  if folders == :ignore_contents { return can_be_emptied }
+
+  is_worth_it = has_better_names_inside(tree, settled)
+  List.filled_by(settled.size, id => can_be_emptied[id] and is_worth_it[id])
 }
 
 // Says for each entry whether it's a folder that isn't excluded, and has no need to be.

@@ -130,7 +130,10 @@ pub fn project_paths(edit rng: random.Rng, count: Size) -> List<Text> {
 pub fn sparse_paths(edit rng: random.Rng, count: Size) -> List<Text> {
   List.filled_by(count, n => {
     var path = pick(edit rng, ["", "", "docs/", "vendor/"]) + "project{rng.below(count / 3)}/"
-    for _ in 0..rng.below(3) { path.add(pick(edit rng, ["cache/", "lib/", "a{n}/", "b{n}/"])) }
+    for _ in 0..rng.below(3) {
+      path.add(pick(edit rng, ["cache/", "lib/", "a{n}/", "b{n}/"]))
+    }
+
     path + pick(edit rng, ["README", "tool{n}", "file{n}.c", "file{n}.o", "file{n}.o"])
   })
 }
