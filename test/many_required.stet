@@ -17,11 +17,33 @@ fn is_quick(name: Str, files: [File], must_stay: [Str]) -> Bool {
   line_count == must_stay.size and time < plain_time * 10 + 3s
 }
 
+// Returns files that are ignored and kept by turns. Each has its number in place of the %.
+fn numbered(count: Size, path: Str) -> List<File> {
+  List.filled_by(count, n => {
+    File { path: path.replace("%", "{n}"), fate: if n % 2 == 0 { :ignored } else { :kept } }
+  })
+}
+
+// Each kind of line that can pick out one file among many, with the path that it's for.
+const kinds: List<(Text, Text)> = [
+  ("IMG_%.jpg", "photos/IMG_%.jpg"),
+  ("**/IMG_%.jpg", "photos/IMG_%.jpg"),
+  ("/photos/**/IMG_%.jpg", "photos/2026/IMG_%.jpg"),
+  ("photos/IMG_%.*", "photos/IMG_%.jpg"),
+  (`/photos/IMG_% \[1].jpg`, "photos/IMG_% [1].jpg"),
+  ("/albums/trip %/", "albums/trip %/cover.jpg"),
+  ("/albums/trip %/cover.jpg", "albums/trip %/cover.jpg"),
+  ("/albums/trip %/**/*.jpg", "albums/trip %/cover.jpg"),
+]
+
 fn main() -> u8 {
-  photos = List.filled_by(100_000, n => {
-    File { path: "photos/IMG_{n}.jpg", fate: if n % 2 == 0 { :ignored } else { :kept } }
+  photos = numbered(100_000, "photos/IMG_%.jpg")
+  var results = kinds.map(((pattern, path)) => {
+    patterns = List.filled_by(20_000, n => pattern.replace("%", "{2 * n}"))
+    is_quick(pattern, numbered(40_000, path), patterns)
   })
 
   saved = ignorefile.build(photos).text
-  if is_quick("a list that was saved earlier", photos, saved.lines()) { 0 } else { 1 }
+  results.push(is_quick("a list that was saved earlier", photos, saved.lines()))
+  if results.all(is_ok => is_ok) { 0 } else { 1 }
 }
