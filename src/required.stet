@@ -2,6 +2,7 @@
 
 import glob
 
+import ./candidates { Index, Start, bare_pattern, special }
 import ./escaping { byte_order_mark, is_whole_line }
 import ./lines { Line, are_true_to_text, required_texts }
 import ./tree { EntryId, Tree, root }
@@ -19,10 +20,8 @@ BadPattern is Shown {
   }
 }
 
-const special = ascii_set(`*?[\`)
-
-// Returns a line for each pattern. An entry is only listed under the last of them that matches it,
-// so these lines have to stay together and in order.
+// Returns a line for each pattern. An entry may only be listed under the last of them that matches
+// it, so these lines have to stay together and in order.
 pub fn required_lines(tree: Tree, patterns: [Str]) -> List<Line> fails BadPattern {
   claim if patterns.all(pattern => is_ordinary(pattern)) { succeeds }
   claim if succeeds {
@@ -50,22 +49,42 @@ pub fn required_lines(tree: Tree, patterns: [Str]) -> List<Line> fails BadPatter
 
   if patterns.is_empty() { return lines }
 
+  index = Index.new(tree)
+  all_positions = List<Size>.filled_by(patterns.size, at => at)
+  for start, positions in all_positions.group_by(at => Start.of(patterns[at])) {
+    invariant every line in lines {
+      every id in line.matches { id != root }
+    }
+
+    alike = positions.map(at => patterns[at])
+    for at, ids in take last_matched(tree, alike, index.candidates(start)) {
+      lines[positions[at]].matches = ids
+    }
+  }
+
+  lines
+}
+
+// Returns, for each pattern, those of the candidates that it's the last to match.
+fn last_matched(tree: Tree, patterns: [Str], candidates: [EntryId]) -> List<List<EntryId>> {
+  proved require every id in candidates { id != root }
+
+  claim every ids in result {
+    every id in ids { id != root }
+  }
+
   // glob only says whether a list of patterns matches, and not which one does. Halving the list is
   // much faster than trying each pattern on each entry.
-  everything = List<EntryId>.filled_by(tree.entries.size - 1, at => root + 1 + at)
-  (matched, _) = partition(tree, patterns, everything)
+  var found = List<List<EntryId>>.filled(patterns.size, [])
+  (matched, _) = partition(tree, patterns, candidates)
   var pending: List<(Size, Size, List<EntryId>)> = [(0, patterns.size, matched)]
   while pending.pop() is some((start, end, ids)) {
     invariant every part in pending {
       every id in part.2 { id != root }
     }
 
-    invariant every line in lines {
-      every id in line.matches { id != root }
-    }
-
     if end - start == 1 {
-      lines[start].matches = ids
+      found[start] = ids
     } else if not ids.is_empty() {
       middle = (start + end) / 2
       (later, earlier) = partition(tree, patterns[middle..end], ids)
@@ -74,7 +93,7 @@ pub fn required_lines(tree: Tree, patterns: [Str]) -> List<Line> fails BadPatter
     }
   }
 
-  lines
+  found
 }
 
 fn is_one_line(pattern: Str) -> Bool {
@@ -92,7 +111,7 @@ fn has_ambiguous_stars(line: Str) -> Bool {
   if line.starts_with("#") { return false }
   if line.contains(`**\/`) { return true }
 
-  pattern = line.trim_prefix("!").trim_end_chars(" ").trim_suffix("/")
+  pattern = bare_pattern(line)
   first_special = pattern.bytes.find_in(special) else return false
   before = pattern[..first_special]
   after = (pattern[first_special..].strip_prefix("**") else return false).trim_start_chars("*")

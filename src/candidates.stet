@@ -1,0 +1,60 @@
+// Narrows down the entries that a pattern can match, by the plain text that it starts with. A saved
+// list may have a line for each of many thousands of files, so trying each on all takes minutes.
+
+import ./tree { EntryId, Tree, root }
+
+// The characters that don't just stand for themselves in a pattern.
+pub const special = ascii_set(`*?[\`)
+
+// What the path and the name of an entry start with, if a pattern matches it.
+pub data Start { path: Str, name: Str }
+
+pub fn Start.of(line: Str) -> Start {
+  pattern = bare_pattern(line)
+  (folders, some(name)) = pattern.cut_last('/')
+    else return Start { path: "", name: plain_start(pattern) }
+
+  // After a bracket, the last slash may be part of a set.
+  Start {
+    path: plain_start(pattern.trim_prefix("/")),
+    name: if folders.has('[') { "" } else { plain_start(name) },
+  }
+}
+
+// Leaves out the mark of an exception, the mark of a line for folders, and trailing spaces.
+pub fn bare_pattern(line: Str) -> Str { line.trim_prefix("!").trim_end_chars(" ").trim_suffix("/") }
+
+fn plain_start(pattern: Str) -> Str { pattern[..pattern.bytes.find_in(special) else pattern.size] }
+
+// All the entries but the top folder, sorted in two ways.
+pub type Index { tree: read Tree, by_path: List<EntryId>, by_name: List<EntryId> }
+  claim every id in @by_path { id != root }
+  claim every id in @by_name { id != root }
+
+pub fn Index.new(tree: Tree) -> Index {
+  ids = List<EntryId>.filled_by(tree.entries.size - 1, at => root + 1 + at)
+  Index {
+    tree,
+    by_path: ids.sorted_by(id => tree.entries[id].path),
+    by_name: ids.sorted_by(id => tree.entries[id].name),
+  }
+}
+
+// Returns every entry that starts this way, and maybe others.
+pub fn Index.candidates(self, start: Start) -> [EntryId] {
+  from self
+
+  claim every id in result { id != root }
+
+  with_path = starting_with(start.path, @by_path, id => @tree.entries[id].path)
+  with_name = starting_with(start.name, @by_name, id => @tree.entries[id].name)
+  if with_path.size < with_name.size { with_path } else { with_name }
+}
+
+// The entries have to be sorted by their texts.
+inline fn starting_with(start: Str, ids: [EntryId], text_of: fn(EntryId) -> Str) -> [EntryId] {
+  from ids
+
+  rest = ids[ids.partition_point(id => text_of(id) < start)..]
+  rest[..rest.partition_point(id => text_of(id).starts_with(start))]
+}
