@@ -95,8 +95,10 @@ fn finish_folders(edit entries: List<Entry>) {
   claim have_same_paths(entries, old entries)
 
   for id in reverse 1..entries.size {
-    // An end never goes past what's in its folder, and reaches all of that which has been visited.
+    // An end never goes past what's in its folder.
     invariant every folder in 0..entries.size { ends_inside(entries, folder) }
+
+    // A folder's end reaches past everything in it that has been visited.
     invariant every done in id..entries.size {
       if done != root { entries[done].end <= entries[entries[done].parent].end }
     }

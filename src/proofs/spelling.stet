@@ -93,12 +93,6 @@ proof fn last_space_reads_back(text: [u8], name: [u8]) {
   }
 }
 
-proof fn start_reads_back(text: [u8]) {
-  require text.size > 0, text[0] is '#' | '!' | 0xef
-
-  claim literal(['\\'] + text) == literal(text)
-}
-
 // The last name of a line, as Rule.text leaves it.
 proof fn name_reads_back(wanted: Name, start: [u8], text: [u8]) {
   require literal(text) == some(wanted.text)
@@ -107,9 +101,6 @@ proof fn name_reads_back(wanted: Name, start: [u8], text: [u8]) {
 
   claim name_of(start + text) == some(wanted) and start + text != "**"
   claim if is_closed(text, wanted.text) { not has_bare_space(start + text) }
-
-  last = start + text
-  if wanted.has_star { prove last[1..] == text } else if start.size > 0 { start_reads_back(text) }
 }
 
 proof fn line_reads_back(wanted: Reading, head: [u8], text: [u8]) {
