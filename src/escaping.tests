@@ -1,5 +1,7 @@
 import glob
 
+import ../tests/model
+
 test escape {
   "src/main.c" => "src/main.c"
   "*?[a]\\"    => `\*\?\[a]\\`
@@ -43,5 +45,16 @@ test "an escaped name matches itself and no other" {
   for name in names {
     rules = glob.parse_gitignore("{escape_ends(escape(name))}\n")
     expect names.filter(other => rules.ignores(other, false)).keys() == [name]
+  }
+}
+
+// The proofs take these two sets on trust, since `literal` uses the same constants.
+test "the set for a line feed or a carriage return matches no other character" {
+  ending = each("\n", "\r")
+  ascii = List.filled_by(127, at => "{Char(u8(at + 1))}")
+  for name in ascii + ["\u{80}", "é", "\u{ffff}", "\u{10ffff}"] {
+    // A set matches one byte.
+    line = escape(ending.repeat(name.size))
+    expect (model.fate_by(line, name, false) is not none) == (name == ending)
   }
 }
