@@ -3,12 +3,27 @@
 ## Open questions about the spec
 - **Which dialect?** The spec doesn't name one. Its rule about excluded folders is git's, so the
   output is one gitignore file for the top of the tree, matched with case.
+- **Should it be safe where case is ignored?** It isn't. Git usually ignores case on macOS and
+  Windows, and there a line `*.log` also loses a kept `X.LOG`. An option could keep both readings
+  exact, at the cost of more lines.
+- **May a list ignore files that are added later, unasked?** It may, since only the given tree
+  counts. Keeping `a.c` and ignoring three other files gives `/*` and `!/a.c`, so a backup misses
+  every new file until the list is built again. The other choice is longer lists with no bare `*`.
 - **What if a pattern that must stay contradicts a mark?** The spec asks for both, so the line stays
   and a later line overrules it. The other reading, to refuse the tree, wasn't taken.
 - **Where do those patterns go?** After the package's own lines, so that they also hold for files
   that are added later. Only the lines that overrule them come after them.
+- **How far must they hold for later files?** Only as far as the shortest list happens to allow:
+  - With `!/build/.keep` required and nothing kept in build yet, the list has `/build/`, so that
+    exception can never work. `/build/*` would let it.
+  - With `*.key` required and two kept keys in `a`, the list ends with `!/a/*.key`, which lets in
+    any new key there. It can undo a required line that no mark contradicts, too. A line for each
+    kept file wouldn't.
+  - With `node_modules/` required and one kept file in it, `!/node_modules/` brings the folder back,
+    and the required line no longer covers what's added to it.
 - **How short is "short"?** The shortest list is too costly to find in general, so it isn't promised.
   Nor is the one with the fewest exceptions: that preference is among the lists that are tried.
+  A list whose lines cross each other in several ways can come out a few lines too long.
 - **What if git and its manual read a required pattern differently?** It's refused, since a kept
   file could be lost. The other choice, to follow one version of git, wasn't taken.
 
@@ -26,9 +41,6 @@
   with narrower lines: `/src/*.o` and not `*.o`, if all those files are in src.
 - A line that follows the required ones to overrule them names both a place and an extension or a
   name, as `!/tests/*.log` does. It's never `!*.log` or `!/tests/*`, even if that's shorter.
-- A folder with no kept file may be excluded, and then a required exception can't reach into it.
-- If a required line excludes a folder that has a kept file, the folder is brought back, and that
-  line no longer covers files that are added to it later.
 - A file may be listed twice with the same mark, and gets a decision each time.
 - A backslash is part of a name, and not a separator. Names aren't normalized, and can't hold a NUL.
 - A line feed or a carriage return in a name is written as a set in brackets, with control
