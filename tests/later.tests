@@ -1,9 +1,10 @@
 // Checks that the patterns that must stay still hold for files that are added later.
 
-import ignorefile { build }
+import ignorefile { File, build }
+import random
 
-import ./model
-import ./samples { marked }
+import ./model { excludes, folders_above, marks_in }
+import ./samples { any_files, contradicted_required, later_paths, marked }
 
 // Returns the list's lines. It has to give the files their marks, and the later files theirs.
 fn lines_for(must_stay: [Str], list: Str, later: Str) -> List<Text> {
@@ -24,4 +25,20 @@ test "keeping two keys lets in no other" {
 test "overruling one required line doesn't undo another" {
   expect lines_for(["*.pem", "secret.*"], "+a/x.pem +a/y.pem", later: "-a/secret.pem -a/z.pem")
     == ["*.pem", "secret.*", "!/a/x.pem", "!/a/y.pem"]
+}
+
+test "a later file stays out if the required lines exclude it, or a new folder that it's in" (
+  seed: u32,
+) {
+  var rng = random.new(seed)
+  files = any_files(edit rng)
+  patterns = contradicted_required(edit rng, files)
+  required = patterns.map(pattern => pattern[..])
+  text = build(files, required).text
+  for path in later_paths(edit rng, files, 60) {
+    new_folders = folders_above(path).filter(folder => marks_in(files, folder).is_empty())
+    if excludes(required, path, false) or new_folders.any(new => excludes(required, new, true)) {
+      expect model.decisions(text, [File { path, fate: :ignored }])[0].fate == :ignored
+    }
+  }
 }

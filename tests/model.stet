@@ -20,6 +20,21 @@ fn decide(lines: [Str], path: Str) -> Decision {
   Decision { path, fate, line_number, excluded_folder: none }
 }
 
+// Whether the lines exclude the file or folder itself, whatever happens to the folders above it.
+pub fn excludes(lines: [Str], path: Str, is_folder: Bool) -> Bool {
+  last_match(lines, path, is_folder).0 == :ignored
+}
+
+// Returns the folders that a path is in, from the top down.
+pub fn folders_above(path: Str) -> List<Str> {
+  List.filled_by(path.size, at => at).filter(at => path[at] == '/').map(at => path[..at])
+}
+
+// Returns the marks of all the files in a folder. A folder that isn't in the tree has none.
+pub fn marks_in(files: [File], folder: Str) -> List<Fate> {
+  files.filter(file => file.path.starts_with("{folder}/")).map(file => file.fate)
+}
+
 fn last_match(lines: [Str], path: Str, is_folder: Bool) -> (Fate, Int?) {
   for at, line in reverse lines {
     if fate_by(line, path, is_folder) is some(fate) { return (fate, at + 1) }

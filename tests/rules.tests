@@ -3,8 +3,9 @@
 import ignorefile { File, Line, build }
 import random
 
-import ./samples { any_files, any_required }
-import ./model
+import ../src/escaping { escape, escape_ends }
+import ./samples { any_files, any_required, contradicted_required }
+import ./model { folders_above }
 
 fn is_exact(text: Str, files: [File]) -> Bool {
   model.decisions(text, files).map(decision => decision.fate) == files.map(file => file.fate)
@@ -22,17 +23,24 @@ fn check_rules(files: [File], required: [Str]) {
     expect line.is_required or not is_exact(others.join("\n"), files)
   }
 
-  check_ending(built.lines)
+  check_ending(files, built.lines)
 }
 
 // The required lines are together, and each line after them names a place, and an extension or a
-// name.
-fn check_ending(lines: [Line]) {
+// name. An exception there is the whole path of a kept file, or of a folder above one.
+fn check_ending(files: [File], lines: [Line]) {
+  kept = files.filter(file => file.fate == :kept)
+  exceptions = kept.flat_map(file => {
+    ["!" + escape_ends("/{escape(file.path)}")]
+      + folders_above(file.path).map(folder => "!/{escape(folder)}/")
+  })
+
   first = lines.find_where(line => line.is_required) else return
   for line in lines[first + lines.count(line => line.is_required)..] {
     pattern = line.text.trim_prefix("!").trim_suffix("/")
     expect not line.is_required and pattern.starts_with("/")
     expect not (pattern.ends_with("/*") or pattern.ends_with("/**"))
+    expect not line.text.starts_with("!") or exceptions.has(line.text)
   }
 }
 
@@ -42,6 +50,12 @@ test "the text ignores just the marked files, by the reported lines, with none t
   var rng = random.new(seed)
   files = any_files(edit rng)
   check_rules(files, any_required(edit rng))
+}
+
+test "the rules hold when the marks contradict the required lines" (seed: u32) {
+  var rng = random.new(seed)
+  files = any_files(edit rng)
+  check_rules(files, contradicted_required(edit rng, files))
 }
 
 test "the rules hold for every marking of a small tree, whatever two lines must stay" {

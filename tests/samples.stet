@@ -4,6 +4,7 @@ import glob
 import random
 
 import ../src/tree { Fate, File }
+import ./model { folders_above }
 
 pub const plain_names: List<Text> = [
   "a", "b", "a.c", "b.c", "a.o", "b.o", ".o", "a.min.c", "b.min.c", "a.",
@@ -91,6 +92,33 @@ pub fn any_required(edit rng: random.Rng) -> List<Text> {
   List.filled_by(rng.below(2) * rng.below(8), _ => {
     if rng.chance(0.5) { pick(edit rng, patterns) } else { random_pattern(edit rng) }
   })
+}
+
+// Returns some patterns that must stay, among them a few for the tree's own files and folders, so
+// that the marks often contradict them.
+pub fn contradicted_required(edit rng: random.Rng, files: [File]) -> List<Text> {
+  var required = any_required(edit rng)
+  for file in rng.sample(files, min(files.size, 3)) {
+    names = file.path.split('/').list()
+    own = glob.escape_gitignore(names[..1 + rng.below(names.size)].join("/")) else continue
+    pattern = pick(edit rng, ["", "", "", "!"]) + own + pick(edit rng, ["", "", "/", "/*", "/**"])
+    required.insert(rng.below(required.size + 1), pattern)
+  }
+
+  required
+}
+
+// Returns up to `count` paths that could each be added to the tree, in its folders or in new ones.
+pub fn later_paths(edit rng: random.Rng, files: [File], count: Size) -> List<Text> {
+  folders = Set.of([""] + files.flat_map(file => folders_above(file.path).map(path => "{path}/")))
+  places = folders.keys()
+  names = plain_names + odd_names + ["new", "new.c", "new.o"]
+  paths = List.filled_by(count, _ => {
+    added = List.filled_by(1 + rng.below(2) * rng.below(3), _ => pick(edit rng, names))
+    pick(edit rng, places) + added.join("/")
+  })
+
+  paths.filter(path => not files.any(file => overlap(file.path, path)))
 }
 
 // Reads a list such as "+a.c -a.o", in which a minus marks a file as ignored.
