@@ -16,9 +16,6 @@
 - **How far must they hold for later files?** Only as far as the shortest list happens to allow:
   - With `!/build/.keep` required and nothing kept in build yet, the list has `/build/`, so that
     exception can never work. `/build/*` would let it.
-  - With `*.key` required and two kept keys in `a`, the list ends with `!/a/*.key`, which lets in
-    any new key there. It can undo a required line that no mark contradicts, too. A line for each
-    kept file wouldn't.
   - With `node_modules/` required and one kept file in it, `!/node_modules/` brings the folder back,
     and the required line no longer covers what's added to it.
 - **How short is "short"?** The shortest list is too costly to find in general, so it isn't promised.
@@ -35,12 +32,13 @@
 5. The same tree gives the same text, in whatever order I list its files.
 6. The line that's reported for a file is the one that really decides it.
 7. No line is added that could be left out.
+8. An exception after the required lines names one file or one folder, by its whole path.
 
 ## Other rules
 - Between lists of one length, the one with fewer exceptions is preferred, and then usually the one
   with narrower lines: `/src/*.o` and not `*.o`, if all those files are in src.
-- A line that follows the required ones to overrule them names both a place and an extension or a
-  name, as `!/tests/*.log` does. It's never `!*.log` or `!/tests/*`, even if that's shorter.
+- A line that overrules a required exception names both a place and an extension or a name, as
+  `/drafts/*.md` does. It's never `*.md` or `/drafts/*`, even if that's shorter.
 - A file may be listed twice with the same mark, and gets a decision each time.
 - A backslash is part of a name, and not a separator. Names aren't normalized, and can't hold a NUL.
 - A line feed or a carriage return in a name is written as a set in brackets, with control

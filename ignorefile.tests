@@ -86,7 +86,13 @@ test "required lines do the work that they can" {
 test "a mark overrules a required line" {
   expect written("+keep.log -a.log", ["*.log"]) == "*.log !/keep.log"
   expect written("+a.md -b.md", ["!*.md"]) == "!*.md /b.md"
-  expect written("+a/1.log +a/b/2.log -3.log", ["*.log"]) == "*.log !/a/**/*.log"
+  expect written("+a/1.log +a/b/2.log -3.log", ["*.log"]) == "*.log !/a/1.log !/a/b/2.log"
+}
+
+test "a correction that ignores may have a wildcard, but its exceptions may not" {
+  drafts = "-a/1.md -a/2.md -a/3.md -a/4.md +a/b.c +c.md"
+  expect written("{drafts} +a/1.en.md +a/2.en.md", ["!*.md"])
+    == "!*.md /a/*.md !/a/1.en.md !/a/2.en.md"
 }
 
 test "a correction doesn't undo required lines wholesale" {

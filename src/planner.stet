@@ -115,9 +115,12 @@ fn Planner.choose_all(edit self) {
 
 fn Planner.choose_for_alike(self, ids: [EntryId]) -> Choices {
   var choices = [Choice {}; effects.size]
+  wanted = @tree.entries[ids[0]].wanted
   for around in 0..effects.size {
-    if ids.any(id => @is_wrong(id, around)) {
-      choices[around].cost = line_cost(@tree.entries[ids[0]].wanted)
+    if @style.needs_whole_path(wanted) {
+      choices[around].cost = ids.count(id => @is_wrong(id, around)) * line_cost(wanted)
+    } else if ids.any(id => @is_wrong(id, around)) {
+      choices[around].cost = line_cost(wanted)
     }
   }
 
@@ -146,6 +149,9 @@ fn Planner.choose_for_mixed(self, pattern: Pattern, splits: [List<RegionId>]) ->
   var choices = without_lines
   for around in 0..effects.size {
     for own_effect, effect in effects {
+      // A mixed region's pattern is never one entry's path.
+      if [effect.files, effect.folders].any(fate => @style.needs_whole_path(fate)) { continue }
+
       rest = without_lines[followed_by(around, own_effect)]
       cost = line_cost(effect.line_for_all()) + line_cost(effect.line_for_folders()) + rest.cost
       if cost < choices[around].cost { choices[around] = Choice { ..rest, cost, own_effect } }
@@ -189,7 +195,7 @@ fn Planner.blocks_in(self, parts: [RegionId], around: EffectId) -> List<Block> {
 fn Planner.block_for(self, id: RegionId, around: EffectId) -> Block {
   Region { pattern, contents, .. } = @regions[id]
   match contents {
-    :alike(ids) => Block { rules: [@rule_for(ids.filter(entry => @is_wrong(entry, around)))] }
+    :alike(ids) => Block { rules: @rules_for(ids.filter(entry => @is_wrong(entry, around))) }
     :mixed(splits) => {
       Choice { own_effect, split, .. } = @choices[id][around]
       var rules = List<Rule>()
@@ -204,6 +210,11 @@ fn Planner.block_for(self, id: RegionId, around: EffectId) -> Block {
       Block { rules, parts: splits[split], effect: followed_by(around, own_effect) }
     }
   }
+}
+
+fn Planner.rules_for(self, ids: [EntryId]) -> List<Rule> {
+  if @style.needs_whole_path(@tree.entries[ids[0]].wanted) { return ids.map(id => @rule_for([id])) }
+  [@rule_for(ids)]
 }
 
 // Returns the narrowest rule for some entries that all want the same fate.

@@ -6,20 +6,23 @@
 
 import ./names { all_names }
 import ./patterns { Pattern, enclosing }
-import ./tree { EntryId, Tree }
+import ./tree { EntryId, Fate, Tree }
 
 // Which lists of rules to consider.
 pub type Style =
   | any_rule
   // Names are split before folders, so that each extension and name is planned over the whole tree.
   | names_first
-  // Each rule has to name both a place and an extension or a name. So a correction such as `!*.key`
-  // or `!/*` is never written, which would undo required lines wholesale.
+  // Each rule has to name both a place and an extension or a name, and an exception has to name one
+  // entry. After the required lines, even `!/t/*.key` would undo them for files that come later.
   | narrow_rules
 
 pub fn Style.allows(self, pattern: Pattern) -> Bool {
   self != :narrow_rules or (pattern.group != all_names and not pattern.is_tree_wide())
 }
+
+// Whether a rule with this fate has to name just one entry, by its whole path.
+pub fn Style.needs_whole_path(self, fate: Fate?) -> Bool { self == :narrow_rules and fate == :kept }
 
 fn Style.splits_by_folder(self, pattern: Pattern) -> Bool {
   pattern.is_any_depth and not (self == :names_first and pattern.group == all_names)
@@ -31,7 +34,7 @@ pub type RegionId = Size
 pub data Region { pattern: Pattern, size: Size, contents: Contents }
 
 pub type Contents =
-  // These entries all want the same fate, and one line may give it to them.
+  // These entries all want the same fate. One line may give it to them, or else one for each.
   | alike(List<EntryId>)
   // The ways to split the region, each of which is a list of smaller regions.
   | mixed(List<List<RegionId>>)

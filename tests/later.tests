@@ -42,3 +42,8 @@ test "a later file stays out if the required lines exclude it, or a new folder t
     }
   }
 }
+
+test "a broad exception can be one of the required lines" {
+  expect lines_for(["*.key", "!/t/*.key"], "+t/a.key +t/b.key -a.key", later: "+t/c.key -c.key")
+    == ["*.key", "!/t/*.key"]
+}
