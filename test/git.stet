@@ -1,15 +1,25 @@
 // Checks that git itself gives each file the same fate, by the same line, on random trees. It
-// checks the tests' model too.
+// checks the tests' model too, and that git keeps out the later files that it should.
 
-import ignorefile
+import ignorefile { File }
 import io
 import random
 
 import ../tests/model
+import ../tests/promise { promise_for }
 import ../tests/real_git { Answer }
-import ../tests/samples { any_files, any_required }
+import ../tests/samples { any_files, any_required, contradicted_required, later_paths }
 
 const tree_count = 1000
+
+fn keeps_later_files_out(folder: Path, edit rng: random.Rng, files: [File]) -> Bool {
+  patterns = contradicted_required(edit rng, files)
+  required = patterns.map(pattern => pattern[..])
+  io.save("{folder}/.gitignore", ignorefile.build(files, required).text, durable: false)
+  later = later_paths(edit rng, files, 60)
+  promised = later.filter(path => promise_for(path, required, files) == :stays_out)
+  real_git.ask(folder, promised).count(answer => answer.fate == :ignored) == promised.size
+}
 
 fn main() -> u8 {
   io.with_temp_folder(folder => {
@@ -22,6 +32,11 @@ fn main() -> u8 {
       if real_git.ask(folder, files.map(file => file.path)) != built.decisions.map(Answer.of)
           or model.decisions(built.text, files) != built.decisions {
         Log.line("git or the model disagrees about the tree with seed {seed}, for {built.text}")
+        return 1
+      }
+
+      if not keeps_later_files_out(folder, edit rng, files) {
+        Log.line("git lets in a later file for the tree with seed {seed}")
         return 1
       }
     }

@@ -3,8 +3,9 @@
 import ignorefile { File, build }
 import random
 
-import ./model { excludes, folders_above, marks_in }
-import ./samples { any_files, contradicted_required, later_paths, marked }
+import ./model
+import ./promise { promise_for }
+import ./samples { any_files, contradicted_required, every_marking, later_paths, marked }
 
 // Returns the list's lines. It has to give the files their marks, and the later files theirs.
 fn lines_for(must_stay: [Str], list: Str, later: Str) -> List<Text> {
@@ -25,22 +26,6 @@ test "keeping two keys lets in no other" {
 test "overruling one required line doesn't undo another" {
   expect lines_for(["*.pem", "secret.*"], "+a/x.pem +a/y.pem", later: "-a/secret.pem -a/z.pem")
     == ["*.pem", "secret.*", "!/a/x.pem", "!/a/y.pem"]
-}
-
-test "a later file stays out if the required lines exclude it, or a new folder that it's in" (
-  seed: u32,
-) {
-  var rng = random.new(seed)
-  files = any_files(edit rng)
-  patterns = contradicted_required(edit rng, files)
-  required = patterns.map(pattern => pattern[..])
-  text = build(files, required).text
-  for path in later_paths(edit rng, files, 60) {
-    new_folders = folders_above(path).filter(folder => marks_in(files, folder).is_empty())
-    if excludes(required, path, false) or new_folders.any(new => excludes(required, new, true)) {
-      expect model.decisions(text, [File { path, fate: :ignored }])[0].fate == :ignored
-    }
-  }
 }
 
 test "a broad exception can be one of the required lines" {
@@ -82,4 +67,34 @@ test "a large folder of kept files takes one line" {
 test "a folder with no kept file is excluded, even if a required exception is for a later one" {
   expect lines_for(["!/build/.keep"], "+a -build/1 -build/2", later: "-build/.keep")
     == ["/build/", "!/build/.keep"]
+}
+
+fn check_promises(files: [File], required: [Str], later: [Text]) {
+  built = build(files, required)
+  for decision in model.decisions(built.text, later.map(path => File { path, fate: :kept })) {
+    match promise_for(decision.path, required, files) {
+      :stays_out => expect (decision.path, decision.fate) == (decision.path, :ignored)
+      :comes_back => if decision.fate == :ignored and decision.line_number is some(number) {
+        expect not built.lines[number - 1].is_required
+      }
+      :nothing => {}
+    }
+  }
+}
+
+test "what the required lines would ignore stays out, but for folders of kept files" (seed: u32) {
+  var rng = random.new(seed)
+  files = any_files(edit rng)
+  required = contradicted_required(edit rng, files)
+  check_promises(files, required.map(pattern => pattern[..]), later_paths(edit rng, files, 60))
+}
+
+test "that holds for every marking of a small tree, whatever two lines must stay" {
+  patterns = ["*", "*/", "x/", "y/", "/x/*", "/x/**", "/x/**/", "*.o", "!*.o", "!*/", "!y/"]
+  required = [patterns[each(0..patterns.size)], patterns[each(0..patterns.size)]]
+  places: List<Text> = ["", "x/", "x/y/", "x/z/"]
+  later = places.flat_map(place => ["n", "n.o", "new/n", "new/n.o"].map(name => place + name))
+  for files in every_marking(["x/a", "x/y/a", "x/y/b.o", "x/z/b.o"]) {
+    check_promises(files, required, later)
+  }
 }

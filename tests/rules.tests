@@ -4,7 +4,7 @@ import ignorefile { File, Line, build }
 import random
 
 import ../src/escaping { escape, escape_ends }
-import ./samples { any_files, any_required, contradicted_required }
+import ./samples { any_files, any_required, contradicted_required, every_marking }
 import ./model { folders_above }
 
 fn is_exact(text: Str, files: [File]) -> Bool {
@@ -62,13 +62,7 @@ test "the rules hold for every marking of a small tree, whatever two lines must 
   paths = ["a", "b.o", "x/a", "x/y/b.o", "z/a"]
   patterns = ["*", "!*", "*/", "!*/", "*.o", "!a", "/x/*", "!/x/**"]
   required = [patterns[each(0..patterns.size)], patterns[each(0..patterns.size)]]
-  for marks in 0..1 << paths.size {
-    files = List.filled_by(paths.size, at => {
-      File { path: paths[at], fate: if ((marks >> at) & 1) == 0 { :kept } else { :ignored } }
-    })
-
-    check_rules(files, required)
-  }
+  for files in every_marking(paths) { check_rules(files, required) }
 }
 
 test "listing a file twice doesn't change the text, and gets it two decisions" (seed: u32) {

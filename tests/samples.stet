@@ -55,6 +55,12 @@ pub fn any_files(edit rng: random.Rng) -> List<File> {
   random_files(edit rng, if rng.chance(0.7) { plain_names } else { odd_names }, count)
 }
 
+pub fn every_marking(paths: [Str]) -> List<List<File>> {
+  List.filled_by(1 << paths.size, marks => List.filled_by(paths.size, at => {
+    File { path: paths[at], fate: if ((marks >> at) & 1) == 0 { :kept } else { :ignored } }
+  }))
+}
+
 const patterns: List<Text> = [
   "*.o", "!*.o", "*.c", "!a.*", "a", "!a", "a/", "!b/", "/a", "/b/*", "!/a/*", "*", "!*/", "!*",
   "a/**", "!b/**", "**/a/b", "?.[co]", "a.c ", "# a", "", "[", "!",
