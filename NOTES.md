@@ -16,8 +16,6 @@
 - **How far must they hold for later files?** Only as far as the shortest list happens to allow:
   - With `!/build/.keep` required and nothing kept in build yet, the list has `/build/`, so that
     exception can never work. `/build/*` would let it.
-  - With `node_modules/` required and one kept file in it, `!/node_modules/` brings the folder back,
-    and the required line no longer covers what's added to it.
 - **How short is "short"?** The shortest list is too costly to find in general, so it isn't promised.
   Nor is the one with the fewest exceptions: that preference is among the lists that are tried.
   A list whose lines cross each other in several ways can come out a few lines too long.
@@ -31,8 +29,12 @@
 4. A real name is never read as a wildcard, a comment or an exception.
 5. The same tree gives the same text, in whatever order I list its files.
 6. The line that's reported for a file is the one that really decides it.
-7. No line is added that could be left out.
+7. No line is added that could be left out. One that shuts later files out of a folder that was
+   brought back doesn't count as such.
 8. An exception after the required lines names one file or one folder, by its whole path.
+9. A later file that my required patterns would ignore by themselves is still ignored. The one
+   allowance is a folder whose files I all keep, if they exclude it or a folder above it. There they
+   only hold for a later file if they exclude the file itself, or a new folder that it's in.
 
 ## Other rules
 - Between lists of one length, the one with fewer exceptions is preferred, and then usually the one

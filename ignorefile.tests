@@ -102,7 +102,8 @@ test "a correction doesn't undo required lines wholesale" {
 }
 
 test "a folder that a required line excludes is brought back for a kept file" {
-  expect written("+a -out/b +out/keep", ["out/", "!out/keep"]) == "/out/b out/ !out/keep !/out/"
+  expect written("+a -out/b +out/keep", ["out/", "!out/keep"])
+    == "out/ !out/keep !/out/ /out/* !/out/keep"
 }
 
 test "a required pattern has to be one line" {

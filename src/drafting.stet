@@ -1,13 +1,15 @@
-// Chooses the lines of an ignore file. It has three parts, in this order:
+// Chooses the lines of an ignore file. It has four parts, in this order:
 // 1. The lines for whatever the required ones leave undecided.
 // 2. The required lines, which come late so that they also hold for files that are added later.
-// 3. Corrections, for the entries whose marks contradict the required lines.
+// 3. The lines that reopen folders which the required lines exclude, but which are partly kept.
+// 4. Corrections, for the other entries whose marks contradict the required lines.
 
 import ./lines { Line, are_true_to_text, own_fates, required_texts }
 import ./patterns { Rule }
 import ./planner { plan }
 import ./pruning { without_needless_lines }
 import ./regions { Style }
+import ./reopening { reopening_lines }
 import ./savings { has_better_names_inside }
 import ./tree { EntryId, Fate, Tree, root }
 
@@ -33,7 +35,8 @@ pub fn choose_lines(tree: Tree, required: [Line]) -> List<Line> {
   claim required_texts(result) == required_texts(required)
   claim if are_true_to_text(tree, required) { are_true_to_text(tree, result) }
 
-  ending = required + corrections(tree, required)
+  reopened = required + reopening_lines(tree, required)
+  ending = reopened + corrections(tree, reopened)
   var drafts = approaches.map(((folders, style)) => draft(tree, [], ending, folders, style))
   for start in broad_starts(drafts) {
     // The prover can find this by itself, but slowly.
@@ -90,11 +93,11 @@ fn draft(tree: Tree, start: [Rule], ending: [Line], folders: Folders, style: Sty
   without_needless_lines(tree, beginning + middle + ending)
 }
 
-fn corrections(tree: Tree, required: [Line]) -> List<Line> {
+fn corrections(tree: Tree, earlier: [Line]) -> List<Line> {
   claim required_texts(result).is_empty() and are_true_to_text(tree, result)
 
-  // What the required lines don't match will be set right by the first part.
-  given = own_fates(tree, required)
+  // What the earlier lines don't match will be set right by the first part.
+  given = own_fates(tree, earlier)
   now = List.filled_by(given.size, id => given[id] else tree.entries[id].wanted)
   unsettled = List<Fate?>.filled(now.size, none)
   plan_lines(tree, goals(tree, unsettled, already_emptied(tree, now)), now, :narrow_rules)

@@ -11,6 +11,8 @@ pub data Line {
   matches: List<EntryId>,
   // The rule that the line was written from. A line that must stay has none.
   rule: Rule? = none,
+  // Whether it's there to shut later files out of a folder, even if no file needs it today.
+  is_fence: Bool = false,
 }
 
 pub fn Line.of_rule(tree: Tree, rule: Rule) -> Line {

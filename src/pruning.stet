@@ -4,10 +4,11 @@ import ./lines { Line, are_true_to_text, required_texts }
 import ./tree { EntryId, Tree, root }
 
 // The lines have to give every file its marked fate, and those that are returned still do. Required
-// lines are never removed.
+// lines and fences are never removed.
 pub fn without_needless_lines(tree: Tree, take lines: List<Line>) -> List<Line> {
   claim required_texts(result) == required_texts(old lines)
   claim if are_true_to_text(tree, old lines) { are_true_to_text(tree, result) }
+  claim result.filter(line => line.is_fence) == (old lines).filter(line => line.is_fence)
 
   var trial = Trial.new(tree, lines)
 
@@ -32,7 +33,7 @@ type Trial {
 }
   claim @is_removed.size == @lines.size
   claim every position, line in @lines {
-    if line.rule is none { not @is_removed[position] }
+    if line.rule is none or line.is_fence { not @is_removed[position] }
   }
 
 fn Trial.new(tree: Tree, lines: [Line]) -> Trial {
@@ -48,10 +49,11 @@ fn Trial.new(tree: Tree, lines: [Line]) -> Trial {
 fn Trial.remove_needless(edit self) -> Bool {
   var has_removed = false
   for position in 0..@lines.size {
-    if @is_removed[position] or @lines[position].rule is none { continue }
+    line = @lines[position]
+    if @is_removed[position] or line.rule is none or line.is_fence { continue }
 
     @is_removed[position] = true
-    is_needless = @lines[position].matches.all(id => @is_right(id))
+    is_needless = line.matches.all(id => @is_right(id))
     @is_removed[position] = is_needless
     if is_needless { has_removed = true }
   }

@@ -57,6 +57,11 @@ test "a required exception doesn't start to work in a folder that's brought back
     == ["out/", "!*.md", "!/out/", "/out/*", "!/out/keep"]
 }
 
+test "a folder is fenced even if its ignored files are all matched already" {
+  expect lines_for(["out/", "*.o"], "+out/keep -out/b.o", later: "-out/new")
+    == ["out/", "*.o", "!/out/", "/out/*", "!/out/keep"]
+}
+
 test "a large folder of kept files takes one line" {
   music = List.filled_by(5000, n => "+Music/album{n % 50}/{n}.mp3").join(" ")
   files = "+Documents/tax.pdf {music} -Videos/film.mkv"

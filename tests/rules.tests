@@ -5,7 +5,8 @@ import random
 
 import ../src/escaping { escape, escape_ends }
 import ./samples { any_files, any_required, contradicted_required, every_marking }
-import ./model { folders_above }
+import ./model { folders_above, marks_in }
+import ./promise { is_shut_out }
 
 fn is_exact(text: Str, files: [File]) -> Bool {
   model.decisions(text, files).map(decision => decision.fate) == files.map(file => file.fate)
@@ -18,17 +19,32 @@ fn check_rules(files: [File], required: [Str]) {
   expect built.lines.map(line => line.text[..]) == built.text.lines()
   expect every at, line in built.lines { line.number == at + 1 }
   expect built.lines.filter(line => line.is_required).map(line => line.text[..]) == required
+  fences = fences_for(files, required)
   for at, line in built.lines {
+    if fences.has(line.text) and built.lines[..at].any(earlier => earlier.is_required) { continue }
+
     others = built.lines.filter(other => other.number != at + 1).map(other => other.text)
     expect line.is_required or not is_exact(others.join("\n"), files)
   }
 
-  check_ending(files, built.lines)
+  check_ending(files, built.lines, fences)
 }
 
-// The required lines are together, and each line after them names a place, and an extension or a
-// name. An exception there is the whole path of a kept file, or of a folder above one.
-fn check_ending(files: [File], lines: [Line]) {
+// Returns the lines that may shut later files out of a folder that's brought back.
+fn fences_for(files: [File], required: [Str]) -> List<Text> {
+  folders = Set.of(files.flat_map(file => folders_above(file.path)))
+  folders.keys()
+    .filter(folder => {
+      marks = marks_in(files, folder)
+      is_shut_out(folder, required) and marks.has(:kept) and marks.has(:ignored)
+    })
+    .map(folder => "/{escape(folder)}/*")
+}
+
+// The required lines are together. Each line after them is a fence, or names a place and an
+// extension or a name. An exception there is the whole path of a kept file, or of a folder above
+// it.
+fn check_ending(files: [File], lines: [Line], fences: [Text]) {
   kept = files.filter(file => file.fate == :kept)
   exceptions = kept.flat_map(file => {
     ["!" + escape_ends("/{escape(file.path)}")]
@@ -39,7 +55,7 @@ fn check_ending(files: [File], lines: [Line]) {
   for line in lines[first + lines.count(line => line.is_required)..] {
     pattern = line.text.trim_prefix("!").trim_suffix("/")
     expect not line.is_required and pattern.starts_with("/")
-    expect not (pattern.ends_with("/*") or pattern.ends_with("/**"))
+    expect fences.has(line.text) or not (pattern.ends_with("/*") or pattern.ends_with("/**"))
     expect not line.text.starts_with("!") or exceptions.has(line.text)
   }
 }

@@ -1,0 +1,54 @@
+// Brings back the folders that required lines exclude, where only some of their files are kept. Git
+// doesn't look inside an excluded folder, but `!/out/` alone would let in all that's added to it
+// later. So `/out/*` follows it as a fence, and then an exception for each entry that's kept.
+//
+// A folder whose files are all kept needs no fence, since it comes back whole.
+
+import ./lines { Line, apply, are_true_to_text, required_texts }
+import ./names { all_names }
+import ./patterns { Pattern, Rule, enclosing }
+import ./tree { EntryId, Tree, root }
+
+// These have to follow the required lines, whose own exceptions would get through a fence.
+pub fn reopening_lines(tree: Tree, required: [Line]) -> List<Line> {
+  claim required_texts(result).is_empty() and are_true_to_text(tree, result)
+
+  is_reopened = folders_to_reopen(tree, required)
+  var lines = List<Line>()
+  for id in root + 1..tree.entries.size {
+    entry = tree.entries[id]
+    if is_reopened[id] or (is_reopened[entry.parent] and entry.wanted == :kept) {
+      lines.push(exception_for(tree, id))
+    }
+
+    if is_reopened[id] { lines.push(fence_for(tree, id)) }
+  }
+
+  lines
+}
+
+// Says for each entry whether it's a folder with files of both marks, and the required lines
+// exclude it or a folder above it.
+fn folders_to_reopen(tree: Tree, required: [Line]) -> List<Bool> {
+  var holds_ignored = List.filled(tree.entries.size, false)
+  for id in reverse root + 1..tree.entries.size {
+    entry = tree.entries[id]
+    if entry.wanted == :ignored or holds_ignored[id] { holds_ignored[entry.parent] = true }
+  }
+
+  verdicts = apply(tree, required)
+  List.filled_by(verdicts.size, id => {
+    verdicts[id].fate == :ignored and tree.entries[id].wanted == :kept and holds_ignored[id]
+  })
+}
+
+fn exception_for(tree: Tree, id: EntryId) -> Line {
+  is_for_folders = tree.entries[id].is_folder
+  Line.of_rule(tree, Rule { pattern: enclosing(tree, [id]), fate: :kept, is_for_folders })
+}
+
+fn fence_for(tree: Tree, folder: EntryId) -> Line {
+  pattern = Pattern { folder, is_any_depth: false, group: all_names }
+  line = Line.of_rule(tree, Rule { pattern, fate: :ignored, is_for_folders: false })
+  Line { ..line, is_fence: true }
+}
