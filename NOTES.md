@@ -41,6 +41,8 @@
   with narrower lines: `/src/*.o` and not `*.o`, if all those files are in src.
 - A line that overrules a required exception names both a place and an extension or a name, as
   `/drafts/*.md` does. It's never `*.md` or `/drafts/*`, even if that's shorter.
+- A partly kept folder that's brought back gets a line such as `/out/*`, unless a required line
+  whose last name is `*` or `**` already ignores all that's in it, and no required exception follows.
 - A file may be listed twice with the same mark, and gets a decision each time.
 - A backslash is part of a name, and not a separator. Names aren't normalized, and can't hold a NUL.
 - A line feed or a carriage return in a name is written as a set in brackets, with control

@@ -14,6 +14,7 @@ pub fn reopening_lines(tree: Tree, required: [Line]) -> List<Line> {
   claim required_texts(result).is_empty() and are_true_to_text(tree, result)
 
   is_reopened = folders_to_reopen(tree, required)
+  has_fence = already_fenced(tree, required)
   var lines = List<Line>()
   for id in root + 1..tree.entries.size {
     entry = tree.entries[id]
@@ -21,7 +22,7 @@ pub fn reopening_lines(tree: Tree, required: [Line]) -> List<Line> {
       lines.push(exception_for(tree, id))
     }
 
-    if is_reopened[id] { lines.push(fence_for(tree, id)) }
+    if is_reopened[id] and not has_fence[id] { lines.push(fence_for(tree, id)) }
   }
 
   lines
@@ -40,6 +41,19 @@ fn folders_to_reopen(tree: Tree, required: [Line]) -> List<Bool> {
   List.filled_by(verdicts.size, id => {
     verdicts[id].fate == :ignored and tree.entries[id].wanted == :kept and holds_ignored[id]
   })
+}
+
+// Says for each entry whether it's a folder in which a required line such as `out/**` ignores every
+// name, with no exception after it. A last name of just stars matches all of a folder or none.
+fn already_fenced(tree: Tree, required: [Line]) -> List<Bool> {
+  var has_fence = List.filled(tree.entries.size, false)
+  for line in reverse required {
+    if line.fate == :kept { break }
+    if (line.text.cut_last('/').1 else line.text) is not ("*" | "**") { continue }
+    for id in line.matches { has_fence[tree.entries[id].parent] = true }
+  }
+
+  has_fence
 }
 
 fn exception_for(tree: Tree, id: EntryId) -> Line {

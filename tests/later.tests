@@ -62,6 +62,18 @@ test "a folder is fenced even if its ignored files are all matched already" {
     == ["out/", "*.o", "!/out/", "/out/*", "!/out/keep"]
 }
 
+test "a required line that ignores every name in a folder is fence enough" {
+  pattern = each("/out/**", "/out/**/*", "*")
+  lines = lines_for([pattern], "+out/x/keep -out/x/b", later: "-out/x/new -out/x/sub/new")
+  expect lines.filter(line => not line.starts_with("!")) == [pattern]
+}
+
+test "it isn't if an exception follows it, or if it's only for folders or for the level above" {
+  required = each("/out/** !*.md", "/out/**/", "/out/*")
+  lines = lines_for(required.words().list(), "+out/x/keep -out/x/y/b", later: "-out/x/notes.md")
+  expect lines.has("/out/x/*")
+}
+
 test "a large folder of kept files takes one line" {
   music = List.filled_by(5000, n => "+Music/album{n % 50}/{n}.mp3").join(" ")
   files = "+Documents/tax.pdf {music} -Videos/film.mkv"
