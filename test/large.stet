@@ -5,9 +5,9 @@ import random
 
 import ../tests/samples { marked_by, project_paths }
 
-fn is_within(max_lines: Int, name: Str, files: [File]) -> Bool {
+fn is_within(max_lines: Int, name: Str, files: [File], must_stay: [Str] = []) -> Bool {
   start = Clock.monotonic()
-  built = ignorefile.build(files) catch e { panic("{name} was refused: {e}") }
+  built = ignorefile.build(files, must_stay) catch e { panic("{name} was refused: {e}") }
   Console.print("{name}: {built.lines.size} lines in {Clock.monotonic() - start}")
   built.lines.size <= max_lines
 }
@@ -19,6 +19,7 @@ fn marked_at_random(edit rng: random.Rng, paths: [Text]) -> List<File> {
 fn main() -> u8 {
   var rng = random.new(1)
   project = project_paths(edit rng, 100_000)
+  vendored = project.map(path => "vendor/{path}")
   flat = List.filled_by(100_000, n => "photo{n}.jpg")
   deep = ["kept", "ignored"].map(name => "a/".repeat(2000) + name)
   results = [
@@ -26,6 +27,12 @@ fn main() -> u8 {
     is_within(50_000, "a project marked at random", marked_at_random(edit rng, project)),
     is_within(50_001, "one folder marked at random", marked_at_random(edit rng, flat)),
     is_within(1, "2,000 nested folders", marked_by("ignored", deep)),
+    is_within(100_001, "every file overruling a pattern", marked_by("", flat), ["*.jpg"]),
+    is_within(2, "a project brought back whole", marked_by("", vendored), ["/vendor/"]),
+    is_within(75_000, "half of it brought back", marked_at_random(edit rng, vendored), [
+      "/vendor/",
+    ]),
+    is_within(4002, "2,000 nested folders brought back", marked_by("ignored", deep), ["/a/"]),
   ]
 
   if results.all(is_short => is_short) { 0 } else { 1 }
