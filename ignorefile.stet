@@ -53,7 +53,8 @@ pub data IgnoreFile {
 // ignored. The order of the files doesn't affect its text.
 //
 // Each of `must_stay` becomes a line, unchanged and in order, and may be a comment or blank. Where
-// one contradicts a file's mark, the mark wins.
+// one contradicts a file's mark, the mark wins. They still hold for files that are added later,
+// except that an excluded folder comes back whole if all of its files are kept.
 pub fn build(files: [File], must_stay: [Str] = []) -> IgnoreFile fails BadTree | BadPattern
     uses nothing {
   // A list that isn't a tree is refused. A tree is only refused for an unusual pattern.
