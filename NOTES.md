@@ -30,7 +30,7 @@ None. The owner has decided these:
 - A line that overrules a required exception names both a place and an extension or a name, as
   `/drafts/*.md` does. It's never `*.md` or `/drafts/*`, even if that's shorter.
 - A partly kept folder that's brought back gets a line such as `/out/*`, unless a required line
-  whose last name is `*` or `**` already ignores all that's in it, and no required exception follows.
+  whose last name is `*` or `**` already ignores all of it, with no required exception after that.
 - A folder that comes back whole still needs a line for each file in it that a required pattern
   matches itself. So `vendor/**` costs a line for each kept file, where `vendor/` doesn't.
 - A file may be listed twice with the same mark, and gets a decision each time.

@@ -90,6 +90,10 @@ fn draft(tree: Tree, start: [Rule], ending: [Line], folders: Folders, style: Sty
   now = List.filled_by(settled.size, id => settled[id] else so_far[id] else :kept)
   may_open = folders_to_open(tree, folders, settled, now)
   middle = plan_lines(tree, goals(tree, settled, may_open), now, style)
+
+  // The prover can find this by itself, but slowly.
+  prove required_texts(beginning).is_empty()
+  prove required_texts(beginning + middle + ending) == required_texts(ending)
   without_needless_lines(tree, beginning + middle + ending)
 }
 
