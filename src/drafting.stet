@@ -93,7 +93,6 @@ fn draft(tree: Tree, start: [Rule], ending: [Line], folders: Folders, style: Sty
 
   // The prover can find this by itself, but slowly.
   prove required_texts(beginning).is_empty()
-  prove required_texts(beginning + middle + ending) == required_texts(ending)
   without_needless_lines(tree, beginning + middle + ending)
 }
 
