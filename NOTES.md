@@ -1,12 +1,18 @@
 # Notes
 
 ## Open questions about the spec
-None. The owner has decided these:
+- A required exception keeps a later file under a setting to ignore if it's "directly in the top or
+  in a folder with a kept file at any depth". This is read as: the file's own folder is the top, or
+  has a kept file somewhere below it. So a file in a new folder may go either way.
+- Is a file that takes the place of one of the tree's folders a later file, or one in a folder that
+  takes the place of a file? It's taken not to be, so nothing is promised for it.
+
+The owner has decided these:
 - The output is one gitignore file for the top of the tree, matched with case.
-- The package's own lines, a bare `*` among them, may match later files.
+- Where no setting reaches, the package's own lines, a bare `*` among them, may match later files.
 - The required lines follow the package's own, and a mark overrules them.
 - A folder with no kept file may be excluded, even though a required exception then can't bring in a
-  later file there.
+  later file there. That's unless a setting keeps later files in it.
 - Neither the shortest list nor the fewest exceptions is promised.
 - A required pattern that git and its manual read differently is refused.
 
@@ -15,14 +21,20 @@ None. The owner has decided these:
 2. A file that I keep is never inside an excluded folder, so no exception has to reach into one.
 3. The patterns that must stay are all there, unchanged and in my order.
 4. A real name is never read as a wildcard, a comment or an exception.
-5. The same tree gives the same text, in whatever order I list its files.
+5. The same tree and settings give the same text, in whatever order I list them, and however often.
 6. The line that's reported for a file is the one that really decides it.
 7. No line is added that could be left out. One that shuts later files out of a folder that was
-   brought back doesn't count as such.
+   brought back doesn't count as such, and nor does one that a setting needs.
 8. An exception after the required lines names one file or one folder, by its whole path.
 9. A later file that my required patterns would ignore by themselves is still ignored. The one
    allowance is a folder whose files I all keep, if they exclude it or a folder above it. There they
    only hold for a later file if they exclude the file itself, or a new folder that it's in.
+10. Any other later file is kept or ignored as the nearest setting above it says. Below a setting, a
+    folder that has files, all ignored, counts as set to ignore unless it has a setting of its own.
+    Under a setting to ignore, a file whose last matching required line is an exception is kept if
+    its folder is the top or has a kept file at any depth, and may go either way elsewhere.
+11. A setting never changes the fate of a file that's in the tree, and one that only repeats what
+    the settings above it give adds no line.
 
 ## Other rules
 - Between lists of one length, the one with fewer exceptions is preferred, and then usually the one
