@@ -110,7 +110,7 @@ fn finish_folders(edit entries: List<Entry>) {
 }
 
 // Other spellings, such as "a/../b", are refused because two of them could name the same file.
-fn is_plain_path(path: Str) -> Bool {
+pub fn is_plain_path(path: Str) -> Bool {
   claim result == is_plain(path)
 
   not path.has(0) and path.split('/').all(name => name is not ("" | "." | ".."))
@@ -268,6 +268,6 @@ spec fn clash(path: [u8], fate: Fate, file: File) -> Bool {
   (file.path == path and file.fate != fate) or file.path.bytes.starts_with(path + "/")
 }
 
-spec fn is_plain(path: [u8]) -> Bool {
+pub spec fn is_plain(path: [u8]) -> Bool {
   not path.has(0) and every name in path.parts('/') { name != "" and name != "." and name != ".." }
 }
