@@ -31,12 +31,7 @@ pub fn reopening_lines(tree: Tree, required: [Line]) -> List<Line> {
 // Says for each entry whether it's a folder with files of both marks, and the required lines
 // exclude it or a folder above it.
 fn folders_to_reopen(tree: Tree, required: [Line]) -> List<Bool> {
-  var holds_ignored = List.filled(tree.entries.size, false)
-  for id in reverse root + 1..tree.entries.size {
-    entry = tree.entries[id]
-    if entry.wanted == :ignored or holds_ignored[id] { holds_ignored[entry.parent] = true }
-  }
-
+  holds_ignored = tree.holds(:ignored)
   verdicts = apply(tree, required)
   List.filled_by(verdicts.size, id => {
     verdicts[id].fate == :ignored and tree.entries[id].wanted == :kept and holds_ignored[id]

@@ -1,6 +1,6 @@
 // Reads the caller's settings, which say what happens to files that are added to a folder later.
 
-import ./tree { Fate, File, is_plain, is_plain_path }
+import ./tree { Fate, File, Tree, is_plain, is_plain_path, root }
 
 // The folder is a path such as "mail/inbox", or is empty for the top of the tree. It needn't exist.
 pub data Setting { folder: Text, later: Fate }
@@ -41,6 +41,60 @@ pub fn by_folder(files: [File], settings: [Setting]) -> Map<Str, Fate> fails Bad
 
 fn is_blocked(folder: Str, files: Set<Str>) -> Bool {
   files.has(folder) or any at, byte in folder.bytes { byte == '/' and files.has(folder[..at]) }
+}
+
+// Returns the setting that applies in each folder, if one reaches it, and for a file its folder's.
+pub fn by_entry(tree: Tree, set: Map<Str, Fate>) -> List<Fate?> {
+  holds_kept = tree.holds(:kept)
+  holds_ignored = tree.holds(:ignored)
+  var applying = List<Fate?>()
+  for id, entry in tree.entries {
+    above = if id == root { none } else { applying[entry.parent] }
+    is_unticked = entry.is_folder and holds_ignored[id] and not holds_kept[id]
+    if entry.is_folder and set.get(entry.path) is some(own) {
+      applying.push(own)
+    } else {
+      applying.push(if is_unticked and above is not none { Fate.ignored } else { above })
+    }
+  }
+
+  applying
+}
+
+// Returns a placeholder for each set folder that has to be added to the tree, so that lines can
+// name it. Those on the way down to another come with it. One that repeats the setting above it is
+// left out, so that it can't change the text.
+pub fn placeholders(tree: Tree, set: Map<Str, Fate>) -> List<File> {
+  var known = Map<Str, Fate?>()
+  for id, fate in by_entry(tree, set) {
+    if tree.entries[id].is_folder { known[tree.entries[id].path] = fate }
+  }
+
+  var missing = List<Text>()
+  for folder, fate in set {
+    if not known.has(folder) and setting_above(folder, set, known) != fate {
+      missing.push("{folder}/")
+    }
+  }
+
+  missing.sort()
+  var found = List<File>()
+  for at, folder in missing {
+    if missing.get(at + 1) is some(next) and next.starts_with(folder) { continue }
+    found.push(File { path: folder.trim_suffix("/"), fate: :ignored })
+  }
+
+  found
+}
+
+// `known` has the setting that applies in each folder of the tree.
+fn setting_above(folder: Str, set: Map<Str, Fate>, known: Map<Str, Fate?>) -> Fate? {
+  var above = folder
+  loop {
+    above = above[..above.bytes.find_last('/') else 0]
+    if known.get(above) is some(applying) { return applying }
+    if set.get(above) is some(own) { return own }
+  }
 }
 
 // Whether each folder is the top or a plain path, is set one way, and isn't a file or below one.

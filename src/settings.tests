@@ -34,3 +34,39 @@ test "a refusal says which folder is at fault" {
 
   expect "{problem}".starts_with(`"a/b" is`)
 }
+
+// Returns each folder that a setting reaches, with a minus if it's one to ignore.
+fn reached(list: Str, settings: [Setting]) -> Text {
+  files = marked(list)
+  set = by_folder(files, settings)
+  listed = files + placeholders(Tree.new(files), set)
+  var tree = Tree.new(listed), words = List<Text>()
+  tree.turn_into_folders(files.size)
+  for id, applying in by_entry(tree, set) {
+    if tree.entries[id].is_folder and applying is some(fate) {
+      words.push("{if fate == :kept { "+" } else { "-" }}/{tree.entries[id].path}")
+    }
+  }
+
+  words.join(" ")
+}
+
+test "the nearest setting above a folder applies" {
+  expect reached("+a/b/c/d/1 +e/2", [ignore("a/b/c"), keep("a")]) == "+/a +/a/b -/a/b/c -/a/b/c/d"
+  expect reached("", [ignore("")]) == "-/"
+}
+
+test "below a setting, a folder of ignored files is set to ignore unless it has its own" {
+  expect reached("-a/1 -b/2 -b/c/3 +d/4 -d/5", [keep(""), keep("b")]) == "+/ -/a +/b -/b/c +/d"
+  expect reached("-a/1 +b/2", [keep("b")]) == "+/b"
+}
+
+test "a set folder that doesn't exist is added, with those on the way down to it" {
+  expect reached("+a", [keep(""), ignore("b/c"), ignore("b/c.d"), keep("b/c/d/e")])
+    == "+/ +/b -/b/c -/b/c/d +/b/c/d/e -/b/c.d"
+}
+
+test "it isn't added if it only repeats what applies there already" {
+  settings = [keep(""), keep("x/y"), ignore("a/x"), keep("a/y"), ignore("z"), ignore("z/z")]
+  expect reached("-a/1", settings) == "+/ -/a +/a/y -/z"
+}

@@ -84,6 +84,22 @@ pub fn Tree.new(files: [File]) -> Tree fails BadTree {
   Tree { entries, file_ids, names }
 }
 
+// Keeps the first `file_count` of the files that the tree was made from. The rest were
+// placeholders, marked as ignored, and become empty folders.
+pub fn Tree.turn_into_folders(edit self, file_count: Size) {
+  for id in @file_ids.split_off(file_count) { @entries[id].is_folder = true }
+}
+
+// Says for each entry whether it's a file with this mark, or has one in it at any depth.
+pub fn Tree.holds(self, mark: Fate) -> List<Bool> {
+  var holds = @entries.map(entry => not entry.is_folder and entry.wanted == mark)
+  for id in reverse root + 1..@entries.size {
+    if holds[id] { holds[@entries[id].parent] = true }
+  }
+
+  holds
+}
+
 // Gives each folder its end and its wanted fate, from what it holds.
 fn finish_folders(edit entries: List<Entry>) {
   proved require are_in_order(entries) and are_unfinished(entries)

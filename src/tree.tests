@@ -30,3 +30,13 @@ test "a file may be listed twice, but only with one mark" {
 test "a file can't hold other files" {
   expect Tree.new([kept("a/b/c"), kept("a/b.c"), kept("a/b")]) fails :both_file_and_folder("a/b")
 }
+
+test "a placeholder becomes a folder that holds no file" {
+  files = [kept("a/1"), ignored("b/2"), ignored("a/new")]
+  var tree = Tree.new(files)
+  tree.turn_into_folders(2)
+  expect tree.file_ids == [2, 5]
+  expect tree.entries.map(entry => entry.is_folder) == [true, true, false, true, true, false]
+  expect tree.holds(:kept) == [true, true, true, false, false, false]
+  expect tree.holds(:ignored) == [true, false, false, false, true, true]
+}
