@@ -5,73 +5,10 @@
 // exceptions to them. What a region costs depends only on what the lines around it have done, so
 // that's worked out for each possibility, from the smallest regions up.
 
+import ./effects { EffectId, effects, followed_by, line_cost, no_effect }
 import ./patterns { Pattern, Rule, enclosing }
 import ./regions { Region, RegionId, Style, divide }
 import ./tree { EntryId, Fate, Tree }
-
-// What some lines do to all of a region's files, and to all of its folders. None leaves them as
-// they were. The two can differ, as they do after `*` and `!*/`.
-data Effect { files: Fate?, folders: Fate? }
-
-// A line for files matches folders too, so no effect changes just the files. Those that need fewer
-// or narrower lines come first, so that they win a tie.
-const effects = [
-  Effect { files: none, folders: none },
-  Effect { files: none, folders: :ignored },
-  Effect { files: none, folders: :kept },
-  Effect { files: :ignored, folders: :ignored },
-  Effect { files: :kept, folders: :kept },
-  Effect { files: :ignored, folders: :kept },
-  Effect { files: :kept, folders: :ignored },
-]
-
-// A position in `effects`.
-type EffectId = Int where 0 <= it < effects.size
-
-const no_effect: EffectId = 0
-
-// The lines that have an effect: one for all the entries, and then one for just the folders.
-fn Effect.line_for_all(self) -> Fate? { @files }
-
-fn Effect.line_for_folders(self) -> Fate? {
-  if @folders == @files { none } else { @folders }
-}
-
-fn followed_by(earlier: EffectId, later: EffectId) -> EffectId {
-  combined = Effect {
-    files: effects[later].files else effects[earlier].files,
-    folders: effects[later].folders else effects[earlier].folders,
-  }
-
-  effects.find(combined) else panic("every combination is listed")
-}
-
-// An exception costs slightly more than another line, so it's only used to shorten the list.
-fn line_cost(fate: Fate?) -> Int {
-  match fate {
-    none => 0
-    some(:ignored) => 1 << 32
-    some(:kept) => (1 << 32) + 1
-  }
-}
-
-// Of two plans, the shorter costs less, and for one length so does the one with fewer exceptions.
-pub proof fn cost_ranks_plans(
-  ignoring: u32,
-  exceptions: u32,
-  other_ignoring: u32,
-  other_exceptions: u32,
-) {
-  spec size = ignoring + exceptions
-  spec other_size = other_ignoring + other_exceptions
-
-  claim (plan_cost(ignoring, exceptions) < plan_cost(other_ignoring, other_exceptions))
-    == (size < other_size or (size == other_size and exceptions < other_exceptions))
-}
-
-spec fn plan_cost(ignoring: Int, exceptions: Int) -> Int {
-  ignoring * line_cost(:ignored) + exceptions * line_cost(:kept)
-}
 
 // The cheapest way to settle a region, after the lines around it have had some effect.
 data Choice {
@@ -153,7 +90,7 @@ fn Planner.choose_for_mixed(self, pattern: Pattern, splits: [List<RegionId>]) ->
       if [effect.files, effect.folders].any(fate => @style.needs_whole_path(fate)) { continue }
 
       rest = without_lines[followed_by(around, own_effect)]
-      cost = line_cost(effect.line_for_all()) + line_cost(effect.line_for_folders()) + rest.cost
+      cost = effect.cost() + rest.cost
       if cost < choices[around].cost { choices[around] = Choice { ..rest, cost, own_effect } }
     }
   }
@@ -198,15 +135,7 @@ fn Planner.block_for(self, id: RegionId, around: EffectId) -> Block {
     :alike(ids) => Block { rules: @rules_for(ids.filter(entry => @is_wrong(entry, around))) }
     :mixed(splits) => {
       Choice { own_effect, split, .. } = @choices[id][around]
-      var rules = List<Rule>()
-      if effects[own_effect].line_for_all() is some(fate) {
-        rules.push(Rule { pattern, fate, is_for_folders: false })
-      }
-
-      if effects[own_effect].line_for_folders() is some(fate) {
-        rules.push(Rule { pattern, fate, is_for_folders: true })
-      }
-
+      rules = effects[own_effect].rules(pattern)
       Block { rules, parts: splits[split], effect: followed_by(around, own_effect) }
     }
   }
