@@ -36,7 +36,8 @@ pub data Entry {
   parent: EntryId,
   // What a folder holds, at any depth, is the entries after it and before this one.
   end: EntryId,
-  // A folder is wanted as kept if any file in it is, since excluding it would lose that file.
+  // A folder is wanted as kept if any file in it is, since excluding it would lose that file. That
+  // includes a later file that a setting keeps.
   wanted: Fate,
 }
 
@@ -88,6 +89,17 @@ pub fn Tree.new(files: [File]) -> Tree fails BadTree {
 // placeholders, marked as ignored, and become empty folders.
 pub fn Tree.turn_into_folders(edit self, file_count: Size) {
   for id in @file_ids.split_off(file_count) { @entries[id].is_folder = true }
+}
+
+// Marks these folders as wanted, with those above them.
+pub fn Tree.keep_open(edit self, folders: [EntryId]) {
+  for folder in folders {
+    var id = folder
+    while @entries[id].wanted == :ignored {
+      @entries[id].wanted = :kept
+      id = @entries[id].parent
+    }
+  }
 }
 
 // Says for each entry whether it's a file with this mark, or has one in it at any depth.

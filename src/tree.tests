@@ -40,3 +40,11 @@ test "a placeholder becomes a folder that holds no file" {
   expect tree.holds(:kept) == [true, true, true, false, false, false]
   expect tree.holds(:ignored) == [true, false, false, false, true, true]
 }
+
+test "a folder that's kept open is wanted, and so are those above it" {
+  files = [ignored("a/b/1"), ignored("a/c/2")]
+  var tree = Tree.new(files)
+  tree.keep_open([2])
+  expect tree.entries.filter(entry => entry.wanted == :kept).map(entry => entry.path)
+    == ["", "a", "a/b"]
+}

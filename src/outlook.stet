@@ -1,0 +1,91 @@
+// What the settings ask for each folder's later files, and what's left of that for the package's
+// own lines to do once the required lines have had their say.
+
+import ./coverage { Coverage, coverage }
+import ./effects { Effect }
+import ./lines { Line, apply, own_fates }
+import ./settings { by_entry }
+import ./tree { EntryId, Fate, Tree, root }
+
+// Each list has an item for each entry.
+pub type Outlook {
+  settings: List<Fate?>,
+  // Whether a setting reaches the entry's folder.
+  pub readonly is_below_setting: List<Bool>,
+  new_files: List<Coverage>,
+  new_folders: List<Coverage>,
+}
+
+pub fn Outlook.new(tree: Tree, set: Map<Str, Fate>, required: [Line]) -> Outlook {
+  settings = by_entry(tree, set)
+  is_below_setting = List.filled_by(settings.size, id => {
+    id != root and settings[tree.entries[id].parent] is not none
+  })
+
+  // Coverage is only looked at where a setting reaches.
+  lines = if set.is_empty() { required[..0] } else { required }
+  var new_files = coverage(tree, lines, false), new_folders = coverage(tree, lines, true)
+  for id, is_barred in barred_folders(tree, lines) {
+    if not is_barred { continue }
+    new_files[id] = Coverage { is_whole: true, is_whole_below: true }
+    new_folders[id] = new_files[id]
+  }
+
+  Outlook { settings, is_below_setting, new_files, new_folders }
+}
+
+// Says for each folder whether the required lines exclude it, or one above it, and it doesn't come
+// back whole. Then it stays excluded or gets a fence, whatever is set.
+fn barred_folders(tree: Tree, required: [Line]) -> List<Bool> {
+  verdicts = apply(tree, required)
+  own = own_fates(tree, required)
+  holds_ignored = tree.holds(:ignored)
+  var is_barred = List<Bool>()
+  for id, holds_kept in tree.holds(:kept) {
+    is_barred.push(
+      if holds_kept or holds_ignored[id] {
+        holds_ignored[id] and verdicts[id].fate == :ignored
+      } else {
+        id != root and (own[id] == :ignored or is_barred[tree.entries[id].parent])
+      }
+    )
+  }
+
+  is_barred
+}
+
+pub fn Outlook.is_reached(self, id: EntryId) -> Bool { @settings[id] is not none }
+
+// Whether it's a set folder with no setting above it.
+pub fn Outlook.is_outermost(self, id: EntryId) -> Bool {
+  @is_reached(id) and not @is_below_setting[id]
+}
+
+// Returns the folders in which a setting keeps later files, so that they can't be excluded.
+pub fn Outlook.folders_to_keep(self, tree: Tree) -> List<EntryId> {
+  List<EntryId>.filled_by(tree.entries.size, id => id).filter(id => {
+    tree.entries[id].is_folder
+      and @settings[id] == :kept
+      and not (@new_files[id].ignores_all() and @new_folders[id].ignores_all())
+  })
+}
+
+// Whether the later files in a folder, and in its new subfolders, get what its setting asks for.
+// The lines before the required ones give one fate to all that's `direct`ly in it, and one to all
+// that's further `below`. None means that it depends on the name.
+pub fn Outlook.is_met(self, folder: EntryId, direct: Effect, below: Effect) -> Bool {
+  wanted = @settings[folder] else panic("no setting reaches this folder")
+  files = @new_files[folder]
+  folders = @new_folders[folder]
+  if not (files.is_whole or direct.files == wanted) { return false }
+  if folders.ignores_all() { return true }
+
+  are_files_below_right = files.is_whole_below or below.files == wanted
+  match wanted {
+    // Even `!*.md` can bring back a new folder, so `/a/*` doesn't always shut them all.
+    :ignored => are_files_below_right or (direct.folders == :ignored and not folders.may_keep)
+    :kept => are_files_below_right
+      and (folders.is_whole or direct.folders == :kept)
+      and (folders.is_whole_below or below.folders == :kept)
+  }
+}
