@@ -98,6 +98,12 @@ pub fn Names.shared_levels(self, positions: [Size]) -> Int {
   levels
 }
 
+// Returns a group, after the wider ones that it's inside.
+pub fn Names.enclosing_groups(self, group: GroupId) -> [GroupId] {
+  lineage = @lineages[@groups[group].members[0]][..]
+  lineage[..=lineage.find(group) else panic("a name's lineage has each of its groups")]
+}
+
 pub spec fn NamePattern.fits(self, name: [u8]) -> Bool {
   match self {
     :anything => true
