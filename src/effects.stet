@@ -41,13 +41,12 @@ pub fn Effect.rules(self, pattern: Pattern) -> List<Rule> {
   rules
 }
 
-pub fn followed_by(earlier: EffectId, later: EffectId) -> EffectId {
-  combined = Effect {
-    files: effects[later].files else effects[earlier].files,
-    folders: effects[later].folders else effects[earlier].folders,
-  }
+pub fn Effect.then(self, later: Effect) -> Effect {
+  Effect { files: later.files else @files, folders: later.folders else @folders }
+}
 
-  effects.find(combined) else panic("every combination is listed")
+pub fn followed_by(earlier: EffectId, later: EffectId) -> EffectId {
+  effects.find(effects[earlier].then(effects[later])) else panic("every combination is listed")
 }
 
 // An exception costs slightly more than another line, so it's only used to shorten the list.

@@ -61,6 +61,10 @@ pub fn Outlook.is_outermost(self, id: EntryId) -> Bool {
   @is_reached(id) and not @is_below_setting[id]
 }
 
+pub fn Outlook.outermost_folders(self) -> List<EntryId> {
+  List<EntryId>.filled_by(@settings.size, id => id).filter(id => @is_outermost(id))
+}
+
 // Returns the folders in which a setting keeps later files, so that they can't be excluded.
 pub fn Outlook.folders_to_keep(self, tree: Tree) -> List<EntryId> {
   List<EntryId>.filled_by(tree.entries.size, id => id).filter(id => {

@@ -33,6 +33,11 @@ pub fn enclosing(tree: Tree, ids: [EntryId]) -> Pattern {
   }
 }
 
+// Returns the rule that names one entry, by its whole path.
+pub fn exact_rule(tree: Tree, id: EntryId, fate: Fate) -> Rule {
+  Rule { pattern: enclosing(tree, [id]), fate, is_for_folders: tree.entries[id].is_folder }
+}
+
 // Returns the entries that the rule itself matches, in order.
 pub fn Rule.matches(self, tree: Tree) -> List<EntryId> {
   claim every id in result { id != root }

@@ -6,7 +6,7 @@
 
 import ./lines { Line, apply, are_true_to_text, required_texts }
 import ./names { all_names }
-import ./patterns { Pattern, Rule, enclosing }
+import ./patterns { Pattern, Rule, exact_rule }
 import ./tree { EntryId, Tree, root }
 
 // These have to follow the required lines, whose own exceptions would get through a fence.
@@ -19,7 +19,7 @@ pub fn reopening_lines(tree: Tree, required: [Line]) -> List<Line> {
   for id in root + 1..tree.entries.size {
     entry = tree.entries[id]
     if is_reopened[id] or (is_reopened[entry.parent] and entry.wanted == :kept) {
-      lines.push(exception_for(tree, id))
+      lines.push(Line.of_rule(tree, exact_rule(tree, id, :kept)))
     }
 
     if is_reopened[id] and not has_fence[id] { lines.push(fence_for(tree, id)) }
@@ -49,11 +49,6 @@ fn already_fenced(tree: Tree, required: [Line]) -> List<Bool> {
   }
 
   has_fence
-}
-
-fn exception_for(tree: Tree, id: EntryId) -> Line {
-  is_for_folders = tree.entries[id].is_folder
-  Line.of_rule(tree, Rule { pattern: enclosing(tree, [id]), fate: :kept, is_for_folders })
 }
 
 fn fence_for(tree: Tree, folder: EntryId) -> Line {

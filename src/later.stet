@@ -1,0 +1,181 @@
+// Writes the lines for the parts of the tree that settings reach.
+//
+// A shared name or extension would also match later files there. So each line is either one entry's
+// whole path, or is for every name in a folder, as `/a/*`, `/a/**` and `!/a/**/` are. As in the
+// planner, what a folder costs depends only on what the lines around it have done, so that's worked
+// out for each possibility, from the deepest folders up.
+
+import ./effects { Effect, EffectId, effects, followed_by, line_cost, no_effect }
+import ./lines { Line, apply, are_true_to_text, own_fates, required_texts }
+import ./names { all_names }
+import ./outlook { Outlook }
+import ./patterns { Pattern, Rule, exact_rule }
+import ./spill { Spill }
+import ./tree { EntryId, Fate, Tree, root }
+
+// Adds the settings' lines to a list that's right for the rest of the tree. They go just before the
+// required lines, which then still hold.
+pub fn with_lines_for_settings(tree: Tree, outlook: Outlook, lines: [Line]) -> List<Line> {
+  claim required_texts(result) == required_texts(lines)
+  claim if are_true_to_text(tree, lines) { are_true_to_text(tree, result) }
+
+  at = lines.find_where(line => line.rule is none) else lines.size
+  added = rules_between(tree, outlook, lines, at).map(rule => Line.of_rule(tree, rule))
+  lines[..at] + added + lines[at..]
+}
+
+fn rules_between(tree: Tree, outlook: Outlook, lines: [Line], at: Size) -> List<Rule> {
+  tops = outlook.outermost_folders()
+  if tops.is_empty() { return [] }
+
+  var planner = Planner {
+    tree,
+    outlook,
+    now: own_fates(tree, lines[..at]).map(fate => fate else :kept),
+    settled: own_fates(tree, lines[at..]),
+  }
+
+  verdicts = apply(tree, lines)
+  spill = Spill.new(tree, lines)
+  var rules = List<Rule>()
+  for top in tops {
+    if verdicts[tree.entries[top].parent].fate == :ignored { continue }
+    planner.choose_all(top, spill.into(top, _ => true))
+    rules.append(planner.rules(top))
+  }
+
+  rules
+}
+
+// A cost of none means that there's no way.
+type Cost = Int?
+
+fn plus(a: Cost, b: Cost) -> Cost { try a + try b }
+
+fn is_cheaper(a: Cost, b: Cost) -> Bool {
+  a is some(low) and (b is none or b is some(high) and low < high)
+}
+
+// The cheapest way to settle what's in an open folder, after the lines around it have had some
+// effect.
+data Choice {
+  cost: Cost = none,
+  // The folder gets lines for any depth, and then lines for what's directly in it.
+  at_any_depth: EffectId = no_effect,
+  directly: EffectId = no_effect,
+}
+
+type Choices = [Choice; effects.size]
+
+// How one entry is settled: the fate that it ends up with, and whether that takes a line of its
+// own.
+data Step { cost: Cost, fate: Fate, has_line: Bool }
+
+type Planner {
+  tree: read Tree,
+  outlook: read Outlook,
+  // Each entry's own fate by the earlier lines, and by the later ones if they match it.
+  now: List<Fate>,
+  settled: List<Fate?>,
+  choices: Map<EntryId, Choices> = Map(),
+}
+
+fn Planner.choose_all(edit self, top: EntryId, spilled: Effect) {
+  for id in reverse top..@tree.entries[top].end {
+    if @tree.entries[id].is_folder { @choices[id] = @choose_for(id, spilled) }
+  }
+}
+
+// Fewer and narrower lines are tried first, so that they win a tie.
+fn Planner.choose_for(self, folder: EntryId, spilled: Effect) -> Choices {
+  var without_deep_lines = [Choice {}; effects.size]
+  for below in 0..effects.size {
+    for directly, effect in effects {
+      direct = followed_by(below, directly)
+      if not @outlook.is_met(folder, spilled.then(effects[direct]), spilled.then(effects[below])) {
+        continue
+      }
+
+      cost = plus(effect.cost(), @cost_of_entries(folder, direct, below))
+      if is_cheaper(cost, without_deep_lines[below].cost) {
+        without_deep_lines[below] = Choice { cost, directly }
+      }
+    }
+  }
+
+  var choices = without_deep_lines
+  for around in 0..effects.size {
+    for at_any_depth, effect in effects {
+      rest = without_deep_lines[followed_by(around, at_any_depth)]
+      cost = plus(effect.cost(), rest.cost)
+      if is_cheaper(cost, choices[around].cost) {
+        choices[around] = Choice { ..rest, cost, at_any_depth }
+      }
+    }
+  }
+
+  choices
+}
+
+fn Planner.cost_of_entries(self, folder: EntryId, direct: EffectId, below: EffectId) -> Cost {
+  var cost = 0, id = folder + 1
+  while id < @tree.entries[folder].end {
+    cost += try @step_for(id, direct, below).cost
+    id = @tree.entries[id].end
+  }
+
+  cost
+}
+
+fn Planner.step_for(self, id: EntryId, direct: EffectId, below: EffectId) -> Step {
+  given = if @tree.entries[id].is_folder { effects[direct].folders } else { effects[direct].files }
+  fate = @settled[id] else given else @now[id]
+  as_it_is = Step { cost: @cost_with_fate(id, fate, below), fate, has_line: false }
+  if @settled[id] is not none or id == root { return as_it_is }
+
+  other: Fate = if fate == :kept { :ignored } else { :kept }
+  cost = plus(line_cost(other), @cost_with_fate(id, other, below))
+
+  // On a tie, a folder is excluded and not emptied, which spares tools from looking in it.
+  is_better = if other == :ignored {
+    not is_cheaper(as_it_is.cost, cost)
+  } else {
+    is_cheaper(cost, as_it_is.cost)
+  }
+
+  if is_better { Step { cost, fate: other, has_line: true } } else { as_it_is }
+}
+
+// A folder that's open can still have all that's in it ignored.
+fn Planner.cost_with_fate(self, id: EntryId, fate: Fate, below: EffectId) -> Cost {
+  entry = @tree.entries[id]
+  if entry.is_folder and fate == :kept { return @choices[id][below].cost }
+  if fate == entry.wanted { 0 } else { none }
+}
+
+// Follows the choices from the top, in the order of the tree.
+fn Planner.rules(self, top: EntryId) -> List<Rule> {
+  // These are the effects directly in each open folder, and further below it.
+  var inside = Map<EntryId, (EffectId, EffectId)>(), rules = List<Rule>(), id = top
+  while id < @tree.entries[top].end {
+    entry = @tree.entries[id]
+    (direct, around) = if id == top { (no_effect, no_effect) } else { inside[entry.parent] }
+    step = @step_for(id, direct, around)
+    if step.cost is none { panic("no lines can settle \"{entry.path}\"") }
+    if step.has_line { rules.push(exact_rule(@tree, id, step.fate)) }
+    if not entry.is_folder or step.fate == :ignored {
+      id = entry.end
+      continue
+    }
+
+    Choice { at_any_depth, directly, .. } = @choices[id][around]
+    pattern = Pattern { folder: id, is_any_depth: true, group: all_names }
+    rules.append(effects[at_any_depth].rules(pattern))
+    rules.append(effects[directly].rules(Pattern { ..pattern, is_any_depth: false }))
+    below = followed_by(around, at_any_depth)
+    inside[id] = (followed_by(below, directly), below)
+    id += 1
+  }
+
+  rules
+}
