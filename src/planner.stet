@@ -6,7 +6,7 @@
 // that's worked out for each possibility, from the smallest regions up.
 
 import ./effects { EffectId, effects, followed_by, line_cost, no_effect }
-import ./patterns { Pattern, Rule, enclosing }
+import ./patterns { Rule, enclosing }
 import ./regions { Region, RegionId, Style, divide }
 import ./tree { EntryId, Fate, Tree }
 
@@ -21,11 +21,19 @@ data Choice {
 type Choices = [Choice; effects.size]
 
 // Returns rules that give each goal its wanted fate, if they follow lines that gave each entry its
-// fate in `now`. They may do anything to other entries. The goals have to be in order.
-pub fn plan(tree: Tree, goals: [EntryId], now: [Fate], style: Style) -> List<Rule> {
+// fate in `now`. They may do anything to other entries, but can't match a later file in a sheltered
+// folder. The goals and those folders have to be in order.
+pub fn plan(
+  tree: Tree,
+  goals: [EntryId],
+  now: [Fate],
+  style: Style,
+  sheltered: [EntryId] = [],
+) -> List<Rule> {
   if goals.all(id => now[id] == tree.entries[id].wanted) { return [] }
 
-  var planner = Planner { tree, now, style, regions: divide(tree, goals, style), choices: [] }
+  regions = divide(tree, goals, style, sheltered)
+  var planner = Planner { tree, now, style, regions, choices: [] }
   planner.choose_all()
   planner.rules()
 }
@@ -45,7 +53,7 @@ fn Planner.choose_all(edit self) {
   for id in smallest_first {
     @choices[id] = match @regions[id].contents {
       :alike(ids) => @choose_for_alike(ids)
-      :mixed(splits) => @choose_for_mixed(@regions[id].pattern, splits)
+      :mixed(splits) => @choose_for_mixed(@regions[id].is_allowed, splits)
     }
   }
 }
@@ -70,7 +78,7 @@ fn Planner.is_wrong(self, id: EntryId, around: EffectId) -> Bool {
   (given else @now[id]) != entry.wanted
 }
 
-fn Planner.choose_for_mixed(self, pattern: Pattern, splits: [List<RegionId>]) -> Choices {
+fn Planner.choose_for_mixed(self, is_allowed: Bool, splits: [List<RegionId>]) -> Choices {
   var without_lines = [Choice {}; effects.size]
   for around in 0..effects.size {
     for split, parts in splits {
@@ -81,7 +89,7 @@ fn Planner.choose_for_mixed(self, pattern: Pattern, splits: [List<RegionId>]) ->
     }
   }
 
-  if not @style.allows(pattern) { return without_lines }
+  if not is_allowed { return without_lines }
 
   var choices = without_lines
   for around in 0..effects.size {

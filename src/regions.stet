@@ -17,7 +17,7 @@ pub type Style =
   // entry. After the required lines, even `!/t/*.key` would undo them for files that come later.
   | narrow_rules
 
-pub fn Style.allows(self, pattern: Pattern) -> Bool {
+fn Style.allows(self, pattern: Pattern) -> Bool {
   self != :narrow_rules or (pattern.group != all_names and not pattern.is_tree_wide())
 }
 
@@ -31,7 +31,7 @@ fn Style.splits_by_folder(self, pattern: Pattern) -> Bool {
 // A position in the list that `divide` returns.
 pub type RegionId = Size
 
-pub data Region { pattern: Pattern, size: Size, contents: Contents }
+pub data Region { pattern: Pattern, is_allowed: Bool, size: Size, contents: Contents }
 
 pub type Contents =
   // These entries all want the same fate. One line may give it to them, or else one for each.
@@ -39,12 +39,17 @@ pub type Contents =
   // The ways to split the region, each of which is a list of smaller regions.
   | mixed(List<List<RegionId>>)
 
-// Returns the region that holds all the goals, and then those inside it. The goals have to be in
-// order.
-pub fn divide(tree: Tree, goals: [EntryId], style: Style) -> List<Region> {
+// Returns the region that holds all the goals, and then those inside it. No pattern is allowed that
+// could match a later file in one of the sheltered folders. Both lists have to be in order.
+pub fn divide(
+  tree: Tree,
+  goals: [EntryId],
+  style: Style,
+  sheltered: [EntryId] = [],
+) -> List<Region> {
   require goals.size > 0
 
-  var found = Found { style }
+  var found = Found { style, sheltered }
   _ = found.add(tree, copy goals)
   while found.unsplit.pop() is some((id, ids)) {
     var splits = List<List<RegionId>>()
@@ -62,6 +67,7 @@ pub fn divide(tree: Tree, goals: [EntryId], style: Style) -> List<Region> {
 
 type Found {
   style: Style,
+  sheltered: [EntryId],
   regions: List<Region> = [],
   ids: Map<Pattern, RegionId> = Map(),
   // Mixed regions whose splits haven't been filled in yet, with their entries.
@@ -75,14 +81,21 @@ fn Found.add(edit self, tree: Tree, take ids: List<EntryId>) -> RegionId {
 
   size = ids.size
   wanted = tree.entries[ids[0]].wanted
-  if @style.allows(pattern) and ids.all(each_id => tree.entries[each_id].wanted == wanted) {
-    @regions.push(Region { pattern, size, contents: :alike(ids) })
+  is_allowed = @style.allows(pattern) and (size == 1 or not applies_in(tree, pattern, @sheltered))
+  if is_allowed and ids.all(each_id => tree.entries[each_id].wanted == wanted) {
+    @regions.push(Region { pattern, is_allowed, size, contents: :alike(ids) })
   } else {
-    @regions.push(Region { pattern, size, contents: :mixed([]) })
+    @regions.push(Region { pattern, is_allowed, size, contents: :mixed([]) })
     @unsplit.push((id, ids))
   }
 
   id
+}
+
+// Whether the pattern is for names in any of these folders, which have to be in order.
+fn applies_in(tree: Tree, pattern: Pattern, folders: [EntryId]) -> Bool {
+  next = folders.get(folders.partition_point(id => id < pattern.folder)) else return false
+  next == pattern.folder or (pattern.is_any_depth and next < tree.entries[pattern.folder].end)
 }
 
 // Two entries differ in folder or in name, so there's at least one way. Splitting by folder comes
