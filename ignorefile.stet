@@ -13,14 +13,18 @@ part proofs/decisions
 import ./src/drafting { choose_lines }
 import ./src/escaping { is_whole_line }
 import ./src/lines { apply, are_true_to_text, is_as_in_git, required_texts }
+import ./src/outlook { Outlook }
 import ./src/reading { reading }
 import ./src/required { is_ordinary, required_lines }
+import ./src/settings { are_valid, by_folder, placeholders }
 import ./src/tree { Tree, is_linked, is_tree, root }
 
 pub type Fate = tree.Fate
 pub type File = tree.File
 pub type BadTree = tree.BadTree
 pub type BadPattern = required.BadPattern
+pub type Setting = settings.Setting
+pub type BadSetting = settings.BadSetting
 
 pub data Line {
   // This counts from 1.
@@ -75,8 +79,33 @@ pub fn build(files: [File], must_stay: [Str] = []) -> IgnoreFile fails BadTree |
     result.lines.filter(line => line.is_required).map(line => line.text) == must_stay
   }
 
-  marked = Tree.new(files)
-  built = describe(marked, choose_lines(marked, required_lines(marked, must_stay)))
+  build_for(files, Tree.new(files), Map(), must_stay)
+}
+
+// Does what `build` does, and also keeps or ignores the files that are added to a folder later, as
+// the nearest setting above them says. README.md has the whole rule. Settings never change the fate
+// of a file that's in the tree, and the patterns that must stay still hold.
+//
+// This isn't a parameter of `build`, since its callers would then have another failure to handle.
+pub fn build_with_settings(
+  files: [File],
+  later_files: [Setting],
+  must_stay: [Str] = [],
+) -> IgnoreFile fails BadTree | BadSetting | BadPattern uses nothing {
+  today = Tree.new(files)
+  set = by_folder(files, later_files)
+  listed = files + placeholders(today, set)
+  var marked = Tree.new(listed)
+  marked.turn_into_folders(files.size)
+  build_for(files, marked, set, must_stay)
+}
+
+fn build_for(files: [File], take marked: Tree, set: Map<Str, Fate>, must_stay: [Str]) -> IgnoreFile
+    fails BadPattern {
+  must_stay_lines = required_lines(marked, must_stay)
+  later = Outlook.new(marked, set, must_stay_lines)
+  marked.keep_open(later.folders_to_keep(marked))
+  built = describe(marked, choose_lines(marked, later, must_stay_lines))
 
   // A wrong ignore file could leave a file out of a backup unnoticed, so a crash is better.
   if not agrees(files, built.decisions) { panic("the chosen lines don't give the marked fates") }

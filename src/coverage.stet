@@ -113,11 +113,10 @@ fn is_any_depth(place: Str) -> Bool {
 // Returns the paths that a new folder, or else a new file, can't have. A set folder that doesn't
 // exist is planned for like any other, but a file could still get its path.
 fn taken_paths(tree: Tree, is_folder: Bool) -> Set<Str> {
-  holds_kept = tree.holds(:kept)
-  holds_ignored = tree.holds(:ignored)
+  has_files = tree.has_files()
   var taken = Set<Str>()
   for id, entry in tree.entries {
-    if is_folder or holds_kept[id] or holds_ignored[id] { taken.add(entry.path) }
+    if is_folder or has_files[id] { taken.add(entry.path) }
   }
 
   taken

@@ -1,10 +1,13 @@
-// Chooses the lines of an ignore file. It has four parts, in this order:
-// 1. The lines for whatever the required ones leave undecided.
-// 2. The required lines, which come late so that they also hold for files that are added later.
-// 3. The lines that reopen folders which the required lines exclude, but which are partly kept.
-// 4. Corrections, for the other entries whose marks contradict the required lines.
+// Chooses the lines of an ignore file. It has five parts, in this order:
+// 1. The lines for whatever the required ones leave undecided, where no setting reaches.
+// 2. The same where a setting does reach, which come second so that they can undo the first there.
+// 3. The required lines, which come late so that they also hold for files that are added later.
+// 4. The lines that reopen folders which the required lines exclude, but which are partly kept.
+// 5. Corrections, for the other entries whose marks contradict the required lines.
 
+import ./later { with_lines_for_settings }
 import ./lines { Line, are_true_to_text, own_fates, required_texts }
+import ./outlook { Outlook }
 import ./patterns { Rule }
 import ./planner { plan }
 import ./pruning { without_needless_lines }
@@ -31,13 +34,14 @@ const approaches: List<(Folders, Style)> = [
 // The planner only nests its rules, but people often write ones that cross, as `*.log` and `/tmp/*`
 // do. So each draft's broad rules are also tried as a start, with the rest planned again after
 // them.
-pub fn choose_lines(tree: Tree, required: [Line]) -> List<Line> {
+pub fn choose_lines(tree: Tree, outlook: Outlook, required: [Line]) -> List<Line> {
   claim required_texts(result) == required_texts(required)
   claim if are_true_to_text(tree, required) { are_true_to_text(tree, result) }
 
   reopened = required + reopening_lines(tree, required)
-  ending = reopened + corrections(tree, reopened)
-  var drafts = approaches.map(((folders, style)) => draft(tree, [], ending, folders, style))
+  ending = reopened + corrections(tree, outlook, reopened)
+  var drafts =
+    approaches.map(((folders, style)) => draft(tree, outlook, [], ending, folders, style))
   for start in broad_starts(drafts) {
     // The prover can find this by itself, but slowly.
     invariant every lines in drafts {
@@ -45,10 +49,11 @@ pub fn choose_lines(tree: Tree, required: [Line]) -> List<Line> {
         and (are_true_to_text(tree, lines) or not are_true_to_text(tree, ending))
     }
 
-    drafts.push(draft(tree, start, ending, :exclude, :any_rule))
+    drafts.push(draft(tree, outlook, start, ending, :exclude, :any_rule))
   }
 
-  drafts.remove(best_position(drafts))
+  var whole = drafts.map(lines => with_lines_for_settings(tree, outlook, lines))
+  whole.remove(best_position(whole))
 }
 
 fn best_position(drafts: [List<Line>]) -> Size {
@@ -79,8 +84,15 @@ fn broad_starts(drafts: [List<Line>]) -> List<List<Rule>> {
   starts.filter(start => not start.is_empty())
 }
 
-// Returns a whole ignore file, by planning what has to go between its start and its ending.
-fn draft(tree: Tree, start: [Rule], ending: [Line], folders: Folders, style: Style) -> List<Line> {
+// Returns all but the second part, by planning what has to go between a start and the ending.
+fn draft(
+  tree: Tree,
+  outlook: Outlook,
+  start: [Rule],
+  ending: [Line],
+  folders: Folders,
+  style: Style,
+) -> List<Line> {
   claim required_texts(result) == required_texts(ending)
   claim if are_true_to_text(tree, ending) { are_true_to_text(tree, result) }
 
@@ -88,28 +100,38 @@ fn draft(tree: Tree, start: [Rule], ending: [Line], folders: Folders, style: Sty
   settled = own_fates(tree, ending)
   so_far = own_fates(tree, beginning)
   now = List.filled_by(settled.size, id => settled[id] else so_far[id] else :kept)
-  may_open = folders_to_open(tree, folders, settled, now)
-  middle = plan_lines(tree, goals(tree, settled, may_open), now, style)
+  may_open = around_settings(tree, outlook, folders_to_open(tree, folders, settled, now))
+  unreached = goals(tree, settled, may_open).filter(id => not outlook.is_below_setting[id])
+  middle = plan_lines(tree, unreached, now, style, [])
 
   // The prover can find this by itself, but slowly.
   prove required_texts(beginning).is_empty()
-  without_needless_lines(tree, beginning + middle + ending)
+  without_needless_lines(tree, outlook, beginning + middle + ending)
 }
 
-fn corrections(tree: Tree, earlier: [Line]) -> List<Line> {
+fn corrections(tree: Tree, outlook: Outlook, earlier: [Line]) -> List<Line> {
   claim required_texts(result).is_empty() and are_true_to_text(tree, result)
 
-  // What the earlier lines don't match will be set right by the first part.
+  // What the earlier lines don't match will be set right by the first two parts.
   given = own_fates(tree, earlier)
   now = List.filled_by(given.size, id => given[id] else tree.entries[id].wanted)
   unsettled = List<Fate?>.filled(now.size, none)
-  plan_lines(tree, goals(tree, unsettled, already_emptied(tree, now)), now, :narrow_rules)
+  ids = goals(tree, unsettled, already_emptied(tree, now))
+
+  // Nothing follows these lines to undo what they do to later files.
+  plan_lines(tree, ids, now, :narrow_rules, outlook.open_folders(tree))
 }
 
-fn plan_lines(tree: Tree, ids: [EntryId], now: [Fate], style: Style) -> List<Line> {
+fn plan_lines(
+  tree: Tree,
+  ids: [EntryId],
+  now: [Fate],
+  style: Style,
+  sheltered: [EntryId],
+) -> List<Line> {
   claim required_texts(result).is_empty() and are_true_to_text(tree, result)
 
-  plan(tree, ids, now, style).map(rule => Line.of_rule(tree, rule))
+  plan(tree, ids, now, style, sheltered).map(rule => Line.of_rule(tree, rule))
 }
 
 // Returns the entries that need their wanted fate, leaving out those that later lines have settled.
@@ -138,6 +160,17 @@ fn folders_to_open(tree: Tree, folders: Folders, settled: [Fate?], now: [Fate]) 
 
   is_worth_it = has_better_names_inside(tree, settled)
   List.filled_by(settled.size, id => can_be_emptied[id] and is_worth_it[id])
+}
+
+// A set folder with nothing to keep is a goal itself, since ignoring the files that it has today
+// isn't enough. One that only exists on the way down to it is opened, as nobody chose to ignore
+// that.
+fn around_settings(tree: Tree, outlook: Outlook, may_open: [Bool]) -> List<Bool> {
+  has_files = tree.has_files()
+  List.filled_by(
+    may_open.size,
+    id => not outlook.is_reached(id) and (may_open[id] or not has_files[id]),
+  )
 }
 
 // Says for each entry whether it's a folder that isn't excluded, and has no need to be.

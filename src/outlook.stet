@@ -65,6 +65,15 @@ pub fn Outlook.outermost_folders(self) -> List<EntryId> {
   List<EntryId>.filled_by(@settings.size, id => id).filter(id => @is_outermost(id))
 }
 
+// Returns the folders that a setting reaches and that can't be excluded, in order. A later file is
+// only ever promised to be kept if it's in or below one of them.
+pub fn Outlook.open_folders(self, tree: Tree) -> List<EntryId> {
+  List<EntryId>.filled_by(tree.entries.size, id => id).filter(id => {
+    entry = tree.entries[id]
+    entry.is_folder and @is_reached(id) and (entry.wanted == :kept or id == root)
+  })
+}
+
 // Returns the folders in which a setting keeps later files, so that they can't be excluded.
 pub fn Outlook.folders_to_keep(self, tree: Tree) -> List<EntryId> {
   List<EntryId>.filled_by(tree.entries.size, id => id).filter(id => {

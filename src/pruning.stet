@@ -1,16 +1,21 @@
 // Removes the lines that an ignore file doesn't need.
 
-import ./lines { Line, are_true_to_text, required_texts }
+import ./lines { Line, apply, are_true_to_text, required_texts }
+import ./outlook { Outlook }
+import ./spill { Spill }
 import ./tree { EntryId, Tree, root }
 
 // The lines have to give every file its marked fate, and those that are returned still do. Required
 // lines and fences are never removed.
-pub fn without_needless_lines(tree: Tree, take lines: List<Line>) -> List<Line> {
+//
+// Below a setting, the lines that go just before the required ones are still to come. They're taken
+// to give each entry there its wanted fate, unless a later line matches it.
+pub fn without_needless_lines(tree: Tree, outlook: Outlook, take lines: List<Line>) -> List<Line> {
   claim required_texts(result) == required_texts(old lines)
   claim if are_true_to_text(tree, old lines) { are_true_to_text(tree, result) }
   claim result.filter(line => line.is_fence) == (old lines).filter(line => line.is_fence)
 
-  var trial = Trial.new(tree, lines)
+  var trial = Trial.new(tree, outlook, lines)
 
   // Removing a line can leave its exceptions with nothing to do, and the other way around.
   while trial.remove_needless() {}
@@ -26,7 +31,12 @@ pub fn without_needless_lines(tree: Tree, take lines: List<Line>) -> List<Line> 
 
 type Trial {
   tree: read Tree,
+  outlook: read Outlook,
   lines: [Line],
+  first_required: Size,
+  spill: Spill,
+  // The outermost set folders that the lines exclude, so that they need no lines of their own.
+  shut: Set<EntryId>,
   // For each entry, the positions of the lines that match it.
   matching: List<List<Size>>,
   is_removed: List<Bool>,
@@ -36,13 +46,29 @@ type Trial {
     if line.rule is none or line.is_fence { not @is_removed[position] }
   }
 
-fn Trial.new(tree: Tree, lines: [Line]) -> Trial {
+fn Trial.new(tree: Tree, outlook: Outlook, lines: [Line]) -> Trial {
   var matching = List<List<Size>>.filled(tree.entries.size, [])
   for position, line in lines {
     for id in line.matches { matching[id].push(position) }
   }
 
-  Trial { tree, lines, matching, is_removed: List.filled(lines.size, false) }
+  Trial {
+    tree,
+    outlook,
+    lines,
+    first_required: lines.find_where(line => line.rule is none) else lines.size,
+    spill: Spill.new(tree, lines),
+    shut: excluded(tree, lines, outlook.outermost_folders()),
+    matching,
+    is_removed: List.filled(lines.size, false),
+  }
+}
+
+fn excluded(tree: Tree, lines: [Line], folders: [EntryId]) -> Set<EntryId> {
+  if folders.is_empty() { return Set() }
+
+  verdicts = apply(tree, lines)
+  Set.of(folders.filter(id => verdicts[id].fate == :ignored))
 }
 
 // Tries leaving out each line, and returns whether any could go.
@@ -70,8 +96,20 @@ fn Trial.is_right(self, id: EntryId) -> Bool {
 
 // Whether the last line that matches the entry itself ignores it.
 fn Trial.is_ignored(self, id: EntryId) -> Bool {
-  @matching[id].last_where(position => not @is_removed[position]) is some(last)
-    and @lines[last].fate == :ignored
+  last: Size? = @matching[id].last_where(position => not @is_removed[position])
+  if @outlook.is_below_setting[id] and not (last is some(at) and at >= @first_required) {
+    return @tree.entries[id].wanted == :ignored
+  }
+
+  last is some(position) and @lines[position].fate == :ignored
+}
+
+// Whether a set folder that's no longer excluded would need lines for its later files.
+fn Trial.has_to_stay_shut(self, id: EntryId) -> Bool {
+  if not @shut.has(id) { return false }
+
+  spilled = @spill.into(id, position => not @is_removed[position])
+  not @outlook.is_met(id, spilled, spilled)
 }
 
 fn Trial.is_in_excluded_folder(self, id: EntryId) -> Bool {
@@ -90,7 +128,7 @@ fn Trial.has_only_ignored_files(self, top: EntryId) -> Bool {
   while id < @tree.entries[top].end {
     if @is_ignored(id) {
       id = @tree.entries[id].end
-    } else if @tree.entries[id].is_folder {
+    } else if @tree.entries[id].is_folder and not @has_to_stay_shut(id) {
       id += 1
     } else {
       return false

@@ -9,11 +9,15 @@ fn line_for(tree: Tree, fate: Fate, paths: [Str]) -> Line {
   Line.of_rule(tree, Rule { pattern, fate, is_for_folders: false })
 }
 
+fn pruned(tree: Tree, take lines: List<Line>) -> List<Text> {
+  without_needless_lines(tree, Outlook.new(tree, Map(), []), lines).map(line => line.text)
+}
+
 test "a folder's line goes if its files are ignored anyway" {
   files = marked("+a.c -a.o -obj/b.o")
   tree = Tree.new(files)
   lines = [line_for(tree, :ignored, ["a.o", "obj/b.o"]), line_for(tree, :ignored, ["obj"])]
-  expect without_needless_lines(tree, copy lines[..]).map(line => line.text) == ["*.o"]
+  expect pruned(tree, copy lines[..]) == ["*.o"]
 }
 
 test "an exception goes with the line that it was an exception to" {
@@ -25,7 +29,7 @@ test "an exception goes with the line that it was an exception to" {
     line_for(tree, :ignored, ["b"]),
   ]
 
-  expect without_needless_lines(tree, lines).map(line => line.text) == ["/b"]
+  expect pruned(tree, lines) == ["/b"]
 }
 
 test "a line goes if only a later, needless one gave it work" {
@@ -37,5 +41,5 @@ test "a line goes if only a later, needless one gave it work" {
     line_for(tree, :kept, ["obj/b.o"]),
   ]
 
-  expect without_needless_lines(tree, lines).map(line => line.text) == ["*.o"]
+  expect pruned(tree, lines) == ["*.o"]
 }

@@ -112,6 +112,13 @@ pub fn Tree.holds(self, mark: Fate) -> List<Bool> {
   holds
 }
 
+// Says for each entry whether it's a file, or has one in it.
+pub fn Tree.has_files(self) -> List<Bool> {
+  holds_kept = @holds(:kept)
+  holds_ignored = @holds(:ignored)
+  List.filled_by(@entries.size, id => holds_kept[id] or holds_ignored[id])
+}
+
 // Gives each folder its end and its wanted fate, from what it holds.
 fn finish_folders(edit entries: List<Entry>) {
   proved require are_in_order(entries) and are_unfinished(entries)

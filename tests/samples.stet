@@ -3,6 +3,7 @@
 import glob
 import random
 
+import ../src/settings { Setting }
 import ../src/tree { Fate, File }
 import ./model { folders_above }
 
@@ -133,6 +134,11 @@ pub fn marked(list: Str) -> List<File> {
     if word.strip_prefix("-") is some(path) { return File { path, fate: :ignored } }
     File { path: word.trim_prefix("+"), fate: :kept }
   })
+}
+
+// Reads a list such as "+ -tmp", which sets the top to keep later files, and tmp to ignore them.
+pub fn settings(list: Str) -> List<Setting> {
+  marked(list).map(item => Setting { folder: item.path, later: item.fate })
 }
 
 const extensions: List<Text> = ["c", "h", "o", "js", "min.js", "md", "png", "log", "tmp"]

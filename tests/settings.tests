@@ -1,0 +1,111 @@
+// The owner's cases for settings, and others like them.
+
+import ignorefile { BadPattern, BadSetting, BadTree, File, build, build_with_settings }
+
+import ./model
+import ./samples { marked, settings }
+
+// Returns the list's lines. It has to give the files their marks, and the later files theirs.
+fn lines_for(set: Str, list: Str, later: Str, must_stay: [Str] = []) -> List<Text> {
+  files = marked(list)
+  built = build_with_settings(files, settings(set), must_stay)
+  all_files = files + marked(later)
+  expect built.decisions == model.decisions(built.text, files)
+  expect model.decisions(built.text, all_files).map(decision => (decision.path, decision.fate))
+    == all_files.map(file => (file.path, file.fate))
+
+  built.lines.map(line => line.text)
+}
+
+test "a backup keeps later files, except in a folder that was unticked" {
+  files = "+notes.txt +docs/a.md -cache/1 -tmp/2 -docs/old.pdf -docs/secret.pdf"
+  expect lines_for("+", files, later: "+thesis/ch1.tex +docs/contract.pdf -cache/3")
+    == ["/cache/", "/docs/old.pdf", "/docs/secret.pdf", "/tmp/"]
+}
+
+test "one folder of a backup can ignore later files" {
+  files = "+a.txt +Downloads/tax.pdf -Downloads/x.iso"
+  expect lines_for("+ -Downloads", files, later: "+b.iso -Downloads/y.pdf -Downloads/new/z")
+    == ["/Downloads/*", "!/Downloads/tax.pdf"]
+}
+
+test "one folder of a package can keep later files" {
+  later = "+src/b.o +src/lib/c.c -.env -docs/draft.md -new/x"
+  expect lines_for("- +src", "+README.md +docs/guide.md +src/a.c -src/a.o", later).size <= 7
+}
+
+test "a set folder needn't have a kept file or exist, and its name isn't a pattern" {
+  later = "+logs/3 +mail/inbox/m +s/x -mail/new -[spool]/x"
+  expect lines_for("+ +logs +mail/inbox -[spool]", "+a -logs/1 -logs/2 -mail/old", later).size <= 5
+}
+
+test "the required patterns hold, whatever is set" {
+  files = "+a.c +vendor/mine/a.c -vendor/other/c.c"
+  later = "+b.c +vendor/mine/new.c -new.key -vendor/new.c -vendor/mine/new.key"
+  expect lines_for("+ +vendor", files, later, ["*.key", "vendor/"]).size == 5
+}
+
+test "a required exception keeps a later file, but not the rest of a new folder" {
+  later = "+b.md -b.c -new/b.c"
+  expect lines_for("-", "+a.md +main.c -x.md -y.md", later, ["!*/", "!*.md"]).size <= 6
+}
+
+test "an extension is still shared where no setting reaches" {
+  logs = List.filled_by(1000, n => "-p{1 + n / 20}/{1 + n % 20}.log").join(" ")
+  sources = List.filled_by(50, n => "+p{1 + n}/main.c").join(" ")
+  files = "+Documents/a.txt -Documents/run.log {sources} {logs}"
+  later = "+Documents/new.log +Documents/trip/day.log"
+  expect lines_for("+Documents", files, later).size <= 4
+}
+
+test "a setting is refused by its folder" {
+  files = marked("+a +b/c")
+  expect build_with_settings(files, settings("+b/../d")) fails BadSetting.bad_folder("b/../d")
+  expect build_with_settings(files, settings("+a")) fails BadSetting.blocked_by_file("a")
+  expect build_with_settings(files, settings("+a/x")) fails BadSetting.blocked_by_file("a/x")
+  expect build_with_settings(files, settings("+b -b")) fails BadSetting.set_both_ways("b")
+  expect build_with_settings(files, settings("+b +b")) == build_with_settings(files, settings("+b"))
+}
+
+test "a folder that doesn't exist is ignored alone, and not with those on the way down to it" {
+  expect lines_for("-x/y/z", "+a", later: "-x/y/z/1") == ["/x/y/z/"]
+}
+
+test "folders that are set to ignore can share a name" {
+  expect lines_for("-a/tmp -b/tmp -c/tmp", "+a/1 +b/2 +c/3 +d/4", later: "-a/tmp/1 -c/tmp/2/3")
+    == ["tmp/"]
+}
+
+test "a line that overrules a required exception has no wildcard where a setting reaches" {
+  files = "+a/b.c -a/1.md -a/2.md +b/b.c -b/1.md -b/2.md"
+  expect lines_for(each("+a", "-a"), files, later: "+a/3.md", must_stay: ["!*.md"])
+      .filter(line => line.contains(".md"))
+    == ["!*.md", "/a/1.md", "/a/2.md", "/b/*.md"]
+}
+
+test "a folder that's set to keep is emptied file by file, even against a required exception" {
+  expect lines_for("+a", "-a/1.md", later: "+a/2", must_stay: ["!*/", "!*.md"])
+    == ["!*/", "!*.md", "/a/1.md"]
+}
+
+test "a folder that comes back whole still follows its setting" {
+  expect lines_for("-v", "+v/a", later: "-v/b -v/c/d", must_stay: ["v/"])
+    == ["/v/*", "!/v/a", "v/", "!/v/"]
+}
+
+test "unticking a folder's only file shuts it, unless it has its own setting" {
+  expect lines_for("+", "-inbox/old", later: "-inbox/new") == ["/inbox/"]
+  expect lines_for("+ +inbox", "-inbox/old", later: "+inbox/new") == ["/inbox/old"]
+}
+
+test "settings work for a tree with no files" {
+  expect lines_for("+", "", later: "+a +b/c").is_empty()
+  expect lines_for("- +b", "", later: "-a +b/c -c/d -b") == ["/*", "!/b/"]
+}
+
+// This wouldn't compile if `build` had gained a failure.
+fn text_without_settings(files: [File]) -> Text fails BadTree | BadPattern { build(files).text }
+
+test "a caller without settings has no new failure to handle" {
+  expect text_without_settings(marked("+a -b/1 -c/2")) == "/*/\n"
+}
