@@ -1,8 +1,8 @@
-// What the patterns that must stay promise for a file that's added later, by the tests' model.
+// What the patterns that must stay and the settings promise for a later file, by the tests' model.
 
-import ignorefile { File }
+import ignorefile { Fate, File, Setting }
 
-import ./model { excludes, folders_above, marks_in }
+import ./model { excludes, fate_by, folders_above, marks_in }
 
 pub type Promise =
   | stays_out
@@ -20,6 +20,33 @@ pub fn promise_for(path: Str, required: [Str], files: [File]) -> Promise {
   shut_out = folders.filter(folder => is_shut_out(folder, required))
   if shut_out.any(folder => is_all_kept(folder, files)) { return :comes_back }
   if shut_out.is_empty() { :nothing } else { :stays_out }
+}
+
+// Returns the fate that a later file has to get, or none if it may go either way.
+pub fn promised_fate(path: Str, settings: [Setting], required: [Str], files: [File]) -> Fate? {
+  if promise_for(path, required, files) == :stays_out { return :ignored }
+  if try setting_for(path, settings, files) == :kept { return :kept }
+
+  last_match = required.filter_map(line => fate_by(line, path, false)).last()
+  if last_match != :kept { return :ignored }
+
+  folder = folders_above(path).last() else return :kept
+  if marks_in(files, folder).has(:kept) { :kept } else { none }
+}
+
+// Returns the nearest setting above a path, counting those of the folders that were unticked.
+pub fn setting_for(path: Str, settings: [Setting], files: [File]) -> Fate? {
+  var nearest: Fate? = none
+  for folder in [path[..0]] + folders_above(path) {
+    marks = marks_in(files, folder)
+    if settings.first_where(setting => setting.folder == folder) is some(own) {
+      nearest = own.later
+    } else if nearest is not none and marks.has(:ignored) and not marks.has(:kept) {
+      nearest = :ignored
+    }
+  }
+
+  nearest
 }
 
 // Whether the lines exclude this folder, or one above it.

@@ -115,17 +115,50 @@ pub fn contradicted_required(edit rng: random.Rng, files: [File]) -> List<Text> 
   required
 }
 
+// Returns a few settings, for the top, for the tree's folders and for new ones.
+pub fn any_settings(edit rng: random.Rng, files: [File]) -> List<Setting> {
+  names = plain_names + odd_names
+  var found = List<Setting>()
+  for _ in 0..1 + rng.below(6) {
+    var path = pick(edit rng, places_in(files, found))
+    for _ in 0..rng.below(2) * rng.below(3) { path.add("{pick(edit rng, names)}/") }
+    folder = path.trim_suffix("/")
+    is_blocked = files.any(file => path.starts_with("{file.path}/"))
+    if not (is_blocked or found.any(setting => setting.folder == folder)) {
+      found.push(Setting { folder, later: if rng.chance(0.5) { :kept } else { :ignored } })
+    }
+  }
+
+  found
+}
+
+// Returns what a path starts with in each folder that has a file or a setting at any depth.
+pub fn places_in(files: [File], set: [Setting]) -> List<Text> {
+  below_top = set.filter(setting => not setting.folder.is_empty())
+  paths = files.map(file => file.path) + below_top.map(setting => "{setting.folder}/")
+  Set.of([""] + paths.flat_map(path => folders_above(path).map(folder => "{folder}/"))).keys()
+}
+
+// Whether a file could be added with this path, without taking the place of a file or a folder.
+pub fn can_be_added(path: Str, files: [File]) -> Bool {
+  not files.any(file => overlap(file.path, path))
+}
+
 // Returns up to `count` paths that could each be added to the tree, in its folders or in new ones.
-pub fn later_paths(edit rng: random.Rng, files: [File], count: Size) -> List<Text> {
-  folders = Set.of([""] + files.flat_map(file => folders_above(file.path).map(path => "{path}/")))
-  places = folders.keys()
+pub fn later_paths(
+  edit rng: random.Rng,
+  files: [File],
+  count: Size,
+  set: [Setting] = [],
+) -> List<Text> {
+  places = places_in(files, set)
   names = plain_names + odd_names + ["new", "new.c", "new.o"]
   paths = List.filled_by(count, _ => {
     added = List.filled_by(1 + rng.below(2) * rng.below(3), _ => pick(edit rng, names))
     pick(edit rng, places) + added.join("/")
   })
 
-  paths.filter(path => not files.any(file => overlap(file.path, path)))
+  paths.filter(path => can_be_added(path, files))
 }
 
 // Reads a list such as "+a.c -a.o", in which a minus marks a file as ignored.

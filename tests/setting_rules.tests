@@ -1,0 +1,80 @@
+// Tries the rules for settings on random trees, and on every marking of small ones.
+
+import ignorefile { File, IgnoreFile, Setting, build, build_with_settings }
+import random
+
+import ./model
+import ./promise { promised_fate, setting_for }
+import ./samples {
+  any_files, any_required, any_settings, can_be_added, contradicted_required, every_marking,
+  later_paths, places_in, settings,
+}
+
+// Returns the later files that are promised a fate, each marked with it.
+fn promised(later: [Text], set: [Setting], required: [Str], files: [File]) -> List<File> {
+  later.filter_map(path => File { path, fate: try promised_fate(path, set, required, files) })
+}
+
+fn fates_by(text: Str, files: [File]) -> List<File> {
+  model.decisions(text, files).map(decision => File { path: decision.path, fate: decision.fate })
+}
+
+fn check_fates(built: IgnoreFile, files: [File], required: [Str], later: [File]) {
+  expect fates_by(built.text, files + later) == files + later
+  expect built.decisions == model.decisions(built.text, files)
+  expect built.lines.filter(line => line.is_required).map(line => line.text[..]) == required
+}
+
+test "each file gets its mark, and each later file what it's promised" (
+  seed: u32,
+  is_contradicted: Bool,
+) {
+  var rng = random.new(seed)
+  files = any_files(edit rng)
+  set = any_settings(edit rng, files)
+  patterns = if is_contradicted {
+    contradicted_required(edit rng, files)
+  } else {
+    any_required(edit rng)
+  }
+
+  required = patterns.map(pattern => pattern[..])
+  later = promised(later_paths(edit rng, files, 100, set), set, required, files)
+  check_fates(build_with_settings(files, set, required), files, required, later)
+}
+
+test "the order of the files and the settings doesn't change the text, and nor do repeats" (
+  seed: u32,
+) {
+  var rng = random.new(seed), files = any_files(edit rng)
+  set = any_settings(edit rng, files)
+  required = any_required(edit rng)
+  text = build_with_settings(files, set, required).text
+  var twice = set + set
+  rng.shuffle(edit twice)
+  rng.shuffle(edit files)
+  expect build_with_settings(files, twice, required).text == text
+}
+
+test "nor does a setting that only repeats what applies there already" (seed: u32) {
+  var rng = random.new(seed)
+  files = any_files(edit rng)
+  set = any_settings(edit rng, files)
+  required = any_required(edit rng)
+  repeats = any_settings(edit rng, files).filter_map(setting => {
+    Setting {
+      ..setting,
+      later: try setting_for("{setting.folder}/new".trim_prefix("/"), set, files),
+    }
+  })
+
+  expect build_with_settings(files, set + repeats, required)
+    == build_with_settings(files, set, required)
+}
+
+test "no settings give the same file as `build`" (seed: u32) {
+  var rng = random.new(seed)
+  files = any_files(edit rng)
+  required = contradicted_required(edit rng, files)
+  expect build_with_settings(files, [], required) == build(files, required)
+}
