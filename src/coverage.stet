@@ -6,6 +6,7 @@
 import glob
 
 import ./candidates { Index, Start, bare_pattern }
+import ./escaping { unescape }
 import ./lines { Line }
 import ./tree { EntryId, Fate, Tree, root }
 
@@ -76,7 +77,7 @@ fn Parts.of(required: [Line], position: Size) -> Parts {
   (folders, some(name)) = pattern.cut_last('/') else return anywhere
 
   // The last slash may be part of a set.
-  if folders.has('[') and name.has(']') { return anywhere }
+  if folders.has('[') and name.has(']') and unescape(folders) is none { return anywhere }
 
   start = if pattern.starts_with("/") { "" } else { "/" }
   Parts {
@@ -92,15 +93,8 @@ fn Parts.is_for_every_name(self) -> Bool { is_stars(@name) }
 fn Parts.plain_name(self) -> Text? {
   if @name.has('/') { return none }
 
-  var name = "", is_escaped = false
-  for char in @name.chars {
-    if not is_escaped and char is '*' | '?' | '[' { return none }
-    is_escaped = char == '\\' and not is_escaped
-    if not is_escaped { name.push_char(char) }
-  }
-
   // An escaped space at the end was trimmed with the others.
-  if is_escaped { "{name} " } else { name }
+  unescape(@name) else unescape("{@name} ")
 }
 
 fn is_stars(name: Str) -> Bool { not name.is_empty() and name.bytes.all(byte => byte == '*') }

@@ -28,6 +28,29 @@ fn escape_byte(byte: u8) -> List<u8> {
   }
 }
 
+// Returns the one name or path that a pattern matches, or none if it has a wildcard.
+pub fn unescape(pattern: Str) -> Text? {
+  var name = List<u8>(), rest = pattern.bytes
+  while rest.first() is some(first) {
+    (byte, size): (u8, Size) = if first == '\\' {
+      (try rest.get(1), 2)
+    } else if rest.starts_with(line_feed_set) {
+      ('\n', line_feed_set.size)
+    } else if rest.starts_with(carriage_return_set) {
+      ('\r', carriage_return_set.size)
+    } else if first is '*' | '?' | '[' {
+      return none
+    } else {
+      (first, 1)
+    }
+
+    name.push(byte)
+    rest = rest[size..]
+  }
+
+  name.into_text()
+}
+
 // Escapes the characters that only mean something at the start or the end of a line.
 pub fn escape_ends(pattern: Str) -> Text {
   claim result == start_escape(pattern) + with_last_space_escaped(pattern)

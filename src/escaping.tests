@@ -58,3 +58,8 @@ test "the set for a line feed or a carriage return matches no other character" {
     expect (model.fate_by(line, name, false) is not none) == (name == ending)
   }
 }
+
+test "an escaped name can be read back, and a wildcard can't" (name: Text) {
+  expect unescape(escape(name)) == name
+  expect unescape(escape(name) + each("*", "?", "[a]", `\`)) is none
+}

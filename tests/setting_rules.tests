@@ -78,3 +78,13 @@ test "no settings give the same file as `build`" (seed: u32) {
   required = contradicted_required(edit rng, files)
   expect build_with_settings(files, [], required) == build(files, required)
 }
+
+test "nothing is added to a saved list that already follows the settings" {
+  files = ["a", "a ", "a\r", "a\n", "[a]"].flat_map(name => {
+    [File { path: "{name}/{name}", fate: :kept }, File { path: "{name}/b", fate: :ignored }]
+  })
+
+  set = settings(each("+", "-", "+ -a +a/new", "- +[a] +new/new"))
+  text = build_with_settings(files, set).text
+  expect build_with_settings(files, set, text.lines()).text == text
+}
