@@ -10,7 +10,7 @@ import ./lines { Line, apply, are_true_to_text, own_fates, required_texts }
 import ./names { all_names }
 import ./outlook { Outlook }
 import ./patterns { Pattern, Rule, exact_rule }
-import ./spill { Spill }
+import ./spill { Spill, Spilled }
 import ./tree { EntryId, Fate, Tree, root }
 
 // Adds the settings' lines to a list that's right for the rest of the tree. They go just before the
@@ -31,16 +31,16 @@ fn rules_between(tree: Tree, outlook: Outlook, lines: [Line], at: Size) -> List<
   var planner = Planner {
     tree,
     outlook,
+    spill: Spill.new(tree, lines),
     now: own_fates(tree, lines[..at]).map(fate => fate else :kept),
     settled: own_fates(tree, lines[at..]),
   }
 
   verdicts = apply(tree, lines)
-  spill = Spill.new(tree, lines)
   var rules = List<Rule>()
   for top in tops {
     if verdicts[tree.entries[top].parent].fate == :ignored { continue }
-    planner.choose_all(top, spill.into(top, _ => true))
+    planner.choose_all(top)
     rules.append(planner.rules(top))
   }
 
@@ -74,25 +74,33 @@ data Step { cost: Cost, fate: Fate, has_line: Bool }
 type Planner {
   tree: read Tree,
   outlook: read Outlook,
+  spill: Spill,
   // Each entry's own fate by the earlier lines, and by the later ones if they match it.
   now: List<Fate>,
   settled: List<Fate?>,
   choices: Map<EntryId, Choices> = Map(),
 }
 
-fn Planner.choose_all(edit self, top: EntryId, spilled: Effect) {
+fn Planner.choose_all(edit self, top: EntryId) {
+  spilled = @spill.into(top, _ => true)
   for id in reverse top..@tree.entries[top].end {
     if @tree.entries[id].is_folder { @choices[id] = @choose_for(id, spilled) }
   }
 }
 
 // Fewer and narrower lines are tried first, so that they win a tie.
-fn Planner.choose_for(self, folder: EntryId, spilled: Effect) -> Choices {
+fn Planner.choose_for(self, folder: EntryId, spilled: Spilled) -> Choices {
+  now_direct = @spill.directly_in(folder, spilled)
+  now_below = spilled.below()
   var without_deep_lines = [Choice {}; effects.size]
   for below in 0..effects.size {
     for directly, effect in effects {
       direct = followed_by(below, directly)
-      if not @outlook.is_met(folder, spilled.then(effects[direct]), spilled.then(effects[below])) {
+      if not @outlook.is_met(
+        folder,
+        now_direct.then(effects[direct]),
+        now_below.then(effects[below]),
+      ) {
         continue
       }
 

@@ -109,7 +109,7 @@ fn Trial.has_to_stay_shut(self, id: EntryId) -> Bool {
   if not @shut.has(id) { return false }
 
   spilled = @spill.into(id, position => not @is_removed[position])
-  not @outlook.is_met(id, spilled, spilled)
+  not @outlook.is_met(id, @spill.directly_in(id, spilled), spilled.below())
 }
 
 fn Trial.is_in_excluded_folder(self, id: EntryId) -> Bool {

@@ -1,4 +1,3 @@
-import ./patterns { Pattern }
 import ../tests/samples { marked }
 
 // Returns what spills into the folder a/b from some rules, each of which is a folder, a fate and a
@@ -11,7 +10,7 @@ fn files_in_b(rules: [(EntryId, Fate, Int)]) -> Fate? {
     Line.of_rule(tree, Rule { pattern, fate, is_for_folders: false })
   })
 
-  Spill.new(tree, lines).into(2, _ => true).files
+  Spill.new(tree, lines).into(2, _ => true).below().files
 }
 
 test "only a rule from a folder above spills" {

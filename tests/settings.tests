@@ -109,3 +109,8 @@ fn text_without_settings(files: [File]) -> Text fails BadTree | BadPattern { bui
 test "a caller without settings has no new failure to handle" {
   expect text_without_settings(marked("+a -b/1 -c/2")) == "/*/\n"
 }
+
+test "a shared name that a set folder already has only needs undoing further down" {
+  files = "+x/a -x/1 -x/2.o +y/a -y/3 -y/4.o +z/a -z/5 -z/6.o +set/a -7 -8.o"
+  expect lines_for("-set", files, later: "-set/b -set/new/a") == ["*", "!*/", "!a", "/set/*/"]
+}
