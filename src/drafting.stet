@@ -31,17 +31,34 @@ const approaches: List<(Folders, Style)> = [
   (:by_shared_names, :names_first),
 ]
 
-// The planner only nests its rules, but people often write ones that cross, as `*.log` and `/tmp/*`
-// do. So each draft's broad rules are also tried as a start, with the rest planned again after
-// them.
 pub fn choose_lines(tree: Tree, outlook: Outlook, required: [Line]) -> List<Line> {
   claim required_texts(result) == required_texts(required)
   claim if are_true_to_text(tree, required) { are_true_to_text(tree, result) }
 
   reopened = required + reopening_lines(tree, required)
   ending = reopened + corrections(tree, outlook, reopened)
-  var drafts =
-    approaches.map(((folders, style)) => draft(tree, outlook, [], ending, folders, style))
+  best = best_draft(tree, outlook, ending, [])
+
+  // Each set folder that a line such as `*.log` spills into may need another line to undo it, so
+  // the list can be shorter if they're all left alone.
+  sheltered = outlook.open_folders(tree)
+  if sheltered.is_empty() or outlook.is_reached(root) { return best }
+
+  var drafts: List<List<Line>> = [best_draft(tree, outlook, ending, sheltered), best]
+  drafts.remove(best_position(drafts))
+}
+
+// The planner only nests its rules, but people often write ones that cross, as `*.log` and `/tmp/*`
+// do. So each draft's broad rules are also tried as a start, with the rest planned again after
+// them.
+fn best_draft(tree: Tree, outlook: Outlook, ending: [Line], sheltered: [EntryId]) -> List<Line> {
+  claim required_texts(result) == required_texts(ending)
+  claim if are_true_to_text(tree, ending) { are_true_to_text(tree, result) }
+
+  var drafts = approaches.map(((folders, style)) => {
+    draft(tree, outlook, [], ending, folders, style, sheltered)
+  })
+
   for start in broad_starts(drafts) {
     // The prover can find this by itself, but slowly.
     invariant every lines in drafts {
@@ -49,7 +66,7 @@ pub fn choose_lines(tree: Tree, outlook: Outlook, required: [Line]) -> List<Line
         and (are_true_to_text(tree, lines) or not are_true_to_text(tree, ending))
     }
 
-    drafts.push(draft(tree, outlook, start, ending, :exclude, :any_rule))
+    drafts.push(draft(tree, outlook, start, ending, :exclude, :any_rule, sheltered))
   }
 
   var whole = drafts.map(lines => with_lines_for_settings(tree, outlook, lines))
@@ -92,6 +109,7 @@ fn draft(
   ending: [Line],
   folders: Folders,
   style: Style,
+  sheltered: [EntryId],
 ) -> List<Line> {
   claim required_texts(result) == required_texts(ending)
   claim if are_true_to_text(tree, ending) { are_true_to_text(tree, result) }
@@ -102,7 +120,7 @@ fn draft(
   now = List.filled_by(settled.size, id => settled[id] else so_far[id] else :kept)
   may_open = around_settings(tree, outlook, folders_to_open(tree, folders, settled, now))
   unreached = goals(tree, settled, may_open).filter(id => not outlook.is_below_setting[id])
-  middle = plan_lines(tree, unreached, now, style, [])
+  middle = plan_lines(tree, unreached, now, style, sheltered)
 
   // The prover can find this by itself, but slowly.
   prove required_texts(beginning).is_empty()

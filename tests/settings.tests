@@ -114,3 +114,8 @@ test "a shared name that a set folder already has only needs undoing further dow
   files = "+x/a -x/1 -x/2.o +y/a -y/3 -y/4.o +z/a -z/5 -z/6.o +set/a -7 -8.o"
   expect lines_for("-set", files, later: "-set/b -set/new/a") == ["*", "!*/", "!a", "/set/*/"]
 }
+
+test "an extension isn't shared if undoing it in the set folders would cost more" {
+  files = "+a/1 -a/2.log +b/1 -b/2.log +s/1 +t/1 +u/1"
+  expect lines_for("+s +t +u", files, later: "+s/3.log") == ["/a/2.log", "/b/2.log"]
+}
