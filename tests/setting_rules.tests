@@ -7,7 +7,7 @@ import ./model
 import ./promise { promised_fate, setting_for }
 import ./samples {
   any_files, any_required, any_settings, can_be_added, contradicted_required, every_marking,
-  later_paths, places_in, settings,
+  later_paths, places_in, plain_names, random_files, settings,
 }
 
 // Returns the later files that are promised a fate, each marked with it.
@@ -87,4 +87,46 @@ test "nothing is added to a saved list that already follows the settings" {
   set = settings(each("+", "-", "+ -a +a/new", "- +[a] +new/new"))
   text = build_with_settings(files, set).text
   expect build_with_settings(files, set, text.lines()).text == text
+}
+
+// Returns later files with each of these names, or in a new folder that has it, in every folder.
+fn paths_with(names: [Text], files: [File], set: [Setting]) -> List<Text> {
+  tails = names.flat_map(name => [name, "{name}/new", "new/{name}", "new/{name}/new"])
+  paths = places_in(files, set).flat_map(place => tails.map(tail => place + tail))
+  paths.filter(path => can_be_added(path, files))
+}
+
+// Leaving out any line but a required one or a fence has to break a mark or a promise.
+fn check_length(built: IgnoreFile, marked: [File]) {
+  for at, line in built.lines {
+    is_fence = line.text.ends_with("/*") and built.lines[..at].any(earlier => earlier.is_required)
+    if line.is_required or is_fence { continue }
+
+    text = built.lines.filter(other => other.number != at + 1).map(other => other.text).join("\n")
+    is_needed = marked.any(file => fates_by(text, [file]) != [file])
+    expect (line.text, is_needed) == (line.text, true)
+  }
+}
+
+test "with no required lines, each line is needed by a file or a later one" (seed: u32) {
+  var rng = random.new(seed)
+  files = random_files(edit rng, plain_names, 10)
+  set = any_settings(edit rng, files)
+  names = plain_names + ["new", "new.", "new.c", "new.o", "new.min.c"]
+  later = promised(paths_with(names, files, set), set, [], files)
+  built = build_with_settings(files, set)
+  check_fates(built, files, [], later)
+  check_length(built, files + later)
+}
+
+test "the rules hold for every marking of a small tree, with plain required lines" {
+  set = settings(each("+", "-", "+x", "-x", "+ -x", "- +x/y", "+ -x/z +x/z/w", "-x +x/z"))
+  required =
+    each("", "*", "x/", "/x/*", "*.o", "!*.o", "!*/", "* !*/", "x/ !*.o", "!y/ !*.o").words().list()
+  for files in every_marking(["a.o", "x/b.o", "x/y/c"]) {
+    later = promised(paths_with(["new", "new.o", "y", "z"], files, set), set, required, files)
+    built = build_with_settings(files, set, required)
+    check_fates(built, files, required, later)
+    check_length(built, files + later)
+  }
 }
