@@ -1,0 +1,63 @@
+// Builds ignore files for large trees with 1,000 settings, which has to take seconds and not
+// minutes.
+
+import ignorefile { Fate, File, Setting }
+import random
+
+import ../tests/samples { marked_by, places_in, project_paths }
+
+fn is_within(
+  max_lines: Int,
+  name: Str,
+  files: [File],
+  settings: [Setting],
+  must_stay: [Str] = [],
+) -> Bool {
+  start = Clock.monotonic()
+  built = ignorefile.build_with_settings(files, settings, must_stay) catch e {
+    panic("{name} was refused: {e}")
+  }
+
+  time = Clock.monotonic() - start
+  Console.print("{name}: {built.lines.size} lines in {time}")
+  built.lines.size <= max_lines and time < 60s
+}
+
+fn any_fate(edit rng: random.Rng) -> Fate {
+  if rng.chance(0.5) { :ignored } else { :kept }
+}
+
+fn main() -> u8 {
+  var rng = random.new(1)
+  paths = project_paths(edit rng, 100_000)
+  project = marked_by("*.o\n*.log\n.env\ncache/", paths)
+  at_random = paths.map(path => File { path, fate: any_fate(edit rng) })
+  scattered = rng.sample(places_in(project, [])[1..], 1000).map(place => {
+    Setting {
+      folder: place + if rng.chance(0.5) { "new" } else { "lib" },
+      later: any_fate(edit rng),
+    }
+  })
+
+  backup = [Setting { folder: "", later: :kept }] + scattered
+  package = [Setting { folder: "", later: :ignored }] + scattered
+  saved = ignorefile.build_with_settings(at_random, package).text.lines().map(line => copy line)
+  sparse = List.filled_by(100_000, n => File { path: "p{n}/a{n}.c", fate: any_fate(edit rng) })
+  some_sparse = List.filled_by(1000, n => Setting { folder: "p{n}", later: any_fate(edit rng) })
+  deep = marked_by("ignored", ["kept", "ignored"].map(name => "a/".repeat(2000) + name))
+  nested = List.filled_by(1000, n => {
+    Setting { folder: "a/".repeat(2 * n) + "a", later: if n % 2 == 0 { :kept } else { :ignored } }
+  })
+
+  results = [
+    is_within(10_000, "a backup", project, backup, ["*.o", "!*.md"]),
+    is_within(25_000, "a package", project, package),
+    is_within(2500, "settings here and there", project, scattered),
+    is_within(65_000, "the same, marked at random", at_random, scattered, ["!*/", "cache/"]),
+    is_within(saved.size, "a saved list", at_random, package, saved),
+    is_within(52_000, "a folder for each file", sparse, some_sparse),
+    is_within(2000, "2,000 nested folders", deep, nested),
+  ]
+
+  if results.all(is_ok => is_ok) { 0 } else { 1 }
+}
