@@ -92,16 +92,40 @@ pub fn build_with_settings(
   later_files: [Setting],
   must_stay: [Str] = [],
 ) -> IgnoreFile fails BadTree | BadSetting | BadPattern uses nothing {
+  // A setting is refused just if it's invalid. A tree with valid settings is accepted as in
+  // `build`.
+  claim (fails BadTree) == not is_tree(files)
+  claim (fails BadSetting) == (is_tree(files) and not are_valid(files, later_files))
+  claim if is_tree(files)
+      and are_valid(files, later_files)
+      and must_stay.all(pattern => is_ordinary(pattern)) {
+    succeeds
+  }
+
+  // Whatever is set, the result is all that `build` claims of its own.
+  claim if succeeds { is_right(files, must_stay, result) }
+
   today = Tree.new(files)
   set = by_folder(files, later_files)
   listed = files + placeholders(today, set)
-  var marked = Tree.new(listed)
+  var marked = Tree.new(listed) catch _ { panic("no valid setting clashes with a file") }
+  prove every at in 0..files.size {
+    every added in files.size..listed.size { marked.file_ids[at] != marked.file_ids[added] }
+  }
+
   marked.turn_into_folders(files.size)
   build_for(files, marked, set, must_stay)
 }
 
 fn build_for(files: [File], take marked: Tree, set: Map<Str, Fate>, must_stay: [Str]) -> IgnoreFile
     fails BadPattern {
+  proved require every id in marked.file_ids {
+    root < id < marked.entries.size and not marked.entries[id].is_folder
+  }
+
+  claim if must_stay.all(pattern => is_ordinary(pattern)) { succeeds }
+  claim if succeeds { is_right(files, must_stay, result) }
+
   must_stay_lines = required_lines(marked, must_stay)
   later = Outlook.new(marked, set, must_stay_lines)
   marked.keep_open(later.folders_to_keep(marked))
@@ -161,6 +185,13 @@ fn agrees(files: [File], decisions: [Decision]) -> Bool {
   decisions.size == files.size and every i, file in files {
     decisions[i].path == file.path and decisions[i].fate == file.fate
   }
+}
+
+spec fn is_right(files: [File], must_stay: [Str], built: IgnoreFile) -> Bool {
+  agrees(files, built.decisions)
+    and is_made_of(built.text, built.lines)
+    and (every decided in built.decisions { follows_from(built.lines, decided) })
+    and built.lines.filter(line => line.is_required).map(line => line.text) == must_stay
 }
 
 // Whether git would split the text into these lines, with these numbers, and each added line is of

@@ -27,9 +27,21 @@ pub fn by_folder(files: [File], settings: [Setting]) -> Map<Str, Fate> fails Bad
     every setting in settings { result.get(setting.folder) == some(setting.later) }
   }
 
+  claim if succeeds {
+    every folder, _ in result { is_usable(files, folder) }
+  }
+
   paths = Set<Str>.of(files.map(file => file.path[..]))
   var found = Map<Str, Fate>()
-  for setting in settings {
+  for at, setting in settings {
+    invariant every done in settings[..at] {
+      is_usable(files, done.folder) and found.get(done.folder) == some(done.later)
+    }
+
+    invariant every folder, later in found {
+      any done in settings[..at] { done.folder == folder and done.later == later }
+    }
+
     folder = setting.folder[..]
     if not (folder.is_empty() or is_plain_path(folder)) { fail :bad_folder(folder) }
     if is_blocked(folder, paths) { fail :blocked_by_file(folder) }
@@ -40,6 +52,8 @@ pub fn by_folder(files: [File], settings: [Setting]) -> Map<Str, Fate> fails Bad
 }
 
 fn is_blocked(folder: Str, files: Set<Str>) -> Bool {
+  claim result == any path in files { is_at_or_below(folder, path) }
+
   files.has(folder) or any at, byte in folder.bytes { byte == '/' and files.has(folder[..at]) }
 }
 
@@ -65,23 +79,21 @@ pub fn by_entry(tree: Tree, set: Map<Str, Fate>) -> List<Fate?> {
 // name it. Those on the way down to another come with it. One that repeats the setting above it is
 // left out, so that it can't change the text.
 pub fn placeholders(tree: Tree, set: Map<Str, Fate>) -> List<File> {
+  claim every file in result { set.has(file.path) }
+
   var known = Map<Str, Fate?>()
   for id, fate in by_entry(tree, set) {
     if tree.entries[id].is_folder { known[tree.entries[id].path] = fate }
   }
 
-  var missing = List<Text>()
-  for folder, fate in set {
-    if not known.has(folder) and setting_above(folder, set, known) != fate {
-      missing.push("{folder}/")
-    }
-  }
+  missing = set.keys()
+    .filter(folder => not known.has(folder) and setting_above(folder, set, known) != set[folder])
+    .sorted_by(folder => "{folder}/")
 
-  missing.sort()
   var found = List<File>()
   for at, folder in missing {
-    if missing.get(at + 1) is some(next) and next.starts_with(folder) { continue }
-    found.push(File { path: folder.trim_suffix("/"), fate: :ignored })
+    if missing.get(at + 1) is some(next) and next.starts_with("{folder}/") { continue }
+    found.push(File { path: folder, fate: :ignored })
   }
 
   found
@@ -97,15 +109,21 @@ fn setting_above(folder: Str, set: Map<Str, Fate>, known: Map<Str, Fate?>) -> Fa
   }
 }
 
-// Whether each folder is the top or a plain path, is set one way, and isn't a file or below one.
+// Whether each folder can be set, and is only set one way.
 pub spec fn are_valid(files: [File], settings: [Setting]) -> Bool {
   every setting in settings {
-    (setting.folder.is_empty() or is_plain(setting.folder))
-      and (every other in settings {
-        other.folder != setting.folder or other.later == setting.later
-      })
-      and every file in files {
-        file.path != setting.folder and not setting.folder.bytes.starts_with(file.path.bytes + "/")
-      }
+    is_usable(files, setting.folder) and every other in settings {
+      other.folder != setting.folder or other.later == setting.later
+    }
   }
+}
+
+// Whether it's the top or a plain path, and isn't a file or below one.
+pub spec fn is_usable(files: [File], folder: [u8]) -> Bool {
+  (folder.is_empty() or is_plain(folder))
+    and every file in files { not is_at_or_below(folder, file.path) }
+}
+
+spec fn is_at_or_below(folder: [u8], path: [u8]) -> Bool {
+  folder == path or folder.starts_with(path + "/")
 }

@@ -88,6 +88,14 @@ pub fn Tree.new(files: [File]) -> Tree fails BadTree {
 // Keeps the first `file_count` of the files that the tree was made from. The rest were
 // placeholders, marked as ignored, and become empty folders.
 pub fn Tree.turn_into_folders(edit self, file_count: Size) {
+  proved require file_count <= @file_ids.size
+  proved require every id in @file_ids { id < @entries.size }
+
+  claim @file_ids == (old @file_ids)[..file_count] and @entries.size == old @entries.size
+  claim every id, entry in @entries {
+    entry.is_folder == ((old @entries)[id].is_folder or (old @file_ids)[file_count..].has(id))
+  }
+
   for id in @file_ids.split_off(file_count) { @entries[id].is_folder = true }
 }
 
