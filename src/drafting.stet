@@ -118,7 +118,7 @@ fn draft(
   settled = own_fates(tree, ending)
   so_far = own_fates(tree, beginning)
   now = List.filled_by(settled.size, id => settled[id] else so_far[id] else :kept)
-  may_open = around_settings(tree, outlook, folders_to_open(tree, folders, settled, now))
+  may_open = around_settings(outlook, folders_to_open(tree, folders, settled, now))
   unreached = goals(tree, settled, may_open).filter(id => not outlook.is_below_setting[id])
   middle = plan_lines(tree, unreached, now, style, sheltered)
 
@@ -183,11 +183,10 @@ fn folders_to_open(tree: Tree, folders: Folders, settled: [Fate?], now: [Fate]) 
 // A set folder with nothing to keep is a goal itself, since ignoring the files that it has today
 // isn't enough. One that only exists on the way down to it is opened, as nobody chose to ignore
 // that.
-fn around_settings(tree: Tree, outlook: Outlook, may_open: [Bool]) -> List<Bool> {
-  has_files = tree.has_files()
+fn around_settings(outlook: Outlook, may_open: [Bool]) -> List<Bool> {
   List.filled_by(
     may_open.size,
-    id => not outlook.is_reached(id) and (may_open[id] or not has_files[id]),
+    id => not outlook.is_reached(id) and (may_open[id] or not outlook.has_files[id]),
   )
 }
 

@@ -19,26 +19,25 @@ pub fn with_lines_for_settings(tree: Tree, outlook: Outlook, lines: [Line]) -> L
   claim required_texts(result) == required_texts(lines)
   claim if are_true_to_text(tree, lines) { are_true_to_text(tree, result) }
 
+  if outlook.outermost_folders.is_empty() { return lines }
+
   at = lines.find_where(line => line.rule is none) else lines.size
   added = rules_between(tree, outlook, lines, at).map(rule => Line.of_rule(tree, rule))
   lines[..at] + added + lines[at..]
 }
 
 fn rules_between(tree: Tree, outlook: Outlook, lines: [Line], at: Size) -> List<Rule> {
-  tops = outlook.outermost_folders()
-  if tops.is_empty() { return [] }
-
   var planner = Planner {
     tree,
     outlook,
-    spill: Spill.new(tree, lines),
+    spill: Spill.new(tree, outlook.has_files, lines),
     now: own_fates(tree, lines[..at]).map(fate => fate else :kept),
     settled: own_fates(tree, lines[at..]),
   }
 
   verdicts = apply(tree, lines)
   var rules = List<Rule>()
-  for top in tops {
+  for top in outlook.outermost_folders {
     if verdicts[tree.entries[top].parent].fate == :ignored { continue }
     planner.choose_all(top)
     rules.append(planner.rules(top))

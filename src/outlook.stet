@@ -7,8 +7,11 @@ import ./lines { Line, apply, own_fates }
 import ./settings { by_entry }
 import ./tree { EntryId, Fate, Tree, root }
 
-// Each list has an item for each entry.
 pub type Outlook {
+  // The set folders with no setting above them, in order.
+  pub readonly outermost_folders: List<EntryId>,
+  // These have an item for each entry.
+  pub readonly has_files: List<Bool>,
   settings: List<Fate?>,
   // Whether a setting reaches the entry's folder.
   pub readonly is_below_setting: List<Bool>,
@@ -31,7 +34,12 @@ pub fn Outlook.new(tree: Tree, set: Map<Str, Fate>, required: [Line]) -> Outlook
     new_folders[id] = new_files[id]
   }
 
-  Outlook { settings, is_below_setting, new_files, new_folders }
+  outermost_folders = List<EntryId>
+    .filled_by(settings.size, id => id)
+    .filter(id => settings[id] is not none and not is_below_setting[id])
+
+  has_files = tree.has_files()
+  Outlook { outermost_folders, has_files, settings, is_below_setting, new_files, new_folders }
 }
 
 // Says for each folder whether the required lines exclude it, or one above it, and it doesn't come
@@ -55,15 +63,6 @@ fn barred_folders(tree: Tree, required: [Line]) -> List<Bool> {
 }
 
 pub fn Outlook.is_reached(self, id: EntryId) -> Bool { @settings[id] is not none }
-
-// Whether it's a set folder with no setting above it.
-pub fn Outlook.is_outermost(self, id: EntryId) -> Bool {
-  @is_reached(id) and not @is_below_setting[id]
-}
-
-pub fn Outlook.outermost_folders(self) -> List<EntryId> {
-  List<EntryId>.filled_by(@settings.size, id => id).filter(id => @is_outermost(id))
-}
 
 // Returns the folders that a setting reaches and that can't be excluded, in order. A later file is
 // only ever promised to be kept if it's in or below one of them.

@@ -57,8 +57,8 @@ fn Trial.new(tree: Tree, outlook: Outlook, lines: [Line]) -> Trial {
     outlook,
     lines,
     first_required: lines.find_where(line => line.rule is none) else lines.size,
-    spill: Spill.new(tree, lines),
-    shut: excluded(tree, lines, outlook.outermost_folders()),
+    spill: Spill.new(tree, outlook.has_files, lines),
+    shut: excluded(tree, lines, outlook.outermost_folders),
     matching,
     is_removed: List.filled(lines.size, false),
   }

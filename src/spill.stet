@@ -9,13 +9,13 @@ import ./tree { EntryId, Fate, Tree, root }
 
 pub type Spill {
   tree: read Tree,
-  has_files: List<Bool>,
+  has_files: [Bool],
   // The rules for any depth that come before the required lines, with their positions.
   by_folder: Map<EntryId, List<(Size, Rule)>>,
 }
 
-pub fn Spill.new(tree: Tree, lines: [Line]) -> Spill {
-  from tree
+pub fn Spill.new(tree: Tree, has_files: [Bool], lines: [Line]) -> Spill {
+  from tree, has_files
 
   var by_folder = Map<EntryId, List<(Size, Rule)>>()
   for position, line in lines {
@@ -25,7 +25,7 @@ pub fn Spill.new(tree: Tree, lines: [Line]) -> Spill {
     }
   }
 
-  Spill { tree, has_files: tree.has_files(), by_folder }
+  Spill { tree, has_files, by_folder }
 }
 
 // What some lines do to new files, and to new folders.

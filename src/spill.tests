@@ -10,7 +10,7 @@ fn files_in_b(rules: [(EntryId, Fate, Int)]) -> Fate? {
     Line.of_rule(tree, Rule { pattern, fate, is_for_folders: false })
   })
 
-  Spill.new(tree, lines).into(2, _ => true).below().files
+  Spill.new(tree, tree.has_files(), lines).into(2, _ => true).below().files
 }
 
 test "only a rule from a folder above spills" {
