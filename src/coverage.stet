@@ -118,7 +118,12 @@ fn taken_paths(tree: Tree, is_folder: Bool) -> Set<Str> {
 
 fn folders_in_place(tree: Tree, index: Index, place: Str) -> List<EntryId> {
   rules = glob.parse_gitignore(place)
-  start = Start { path: Start.of(place).path.trim_suffix("/"), name: "" }
+  start = if is_any_depth(place) {
+    Start { path: Start.of(place).path.trim_suffix("/"), name: "" }
+  } else {
+    Start.of(place.trim_suffix("/*"))
+  }
+
   ([root] + index.candidates(start)).filter(id => {
     tree.entries[id].is_folder and rules.last_match(path_in(tree, id, "new"), false) != :unmatched
   })

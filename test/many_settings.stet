@@ -44,6 +44,7 @@ fn main() -> u8 {
   saved = ignorefile.build_with_settings(at_random, package).text.lines().map(line => copy line)
   sparse = List.filled_by(100_000, n => File { path: "p{n}/a{n}.c", fate: any_fate(edit rng) })
   some_sparse = List.filled_by(1000, n => Setting { folder: "p{n}", later: any_fate(edit rng) })
+  exceptions = List.filled_by(20_000, n => "!**/p{n}/a{n}.c")
   deep = marked_by("ignored", ["kept", "ignored"].map(name => "a/".repeat(2000) + name))
   nested = List.filled_by(1000, n => {
     Setting { folder: "a/".repeat(2 * n) + "a", later: if n % 2 == 0 { :kept } else { :ignored } }
@@ -56,6 +57,7 @@ fn main() -> u8 {
     is_within(65_000, "the same, marked at random", at_random, scattered, ["!*/", "cache/"]),
     is_within(saved.size, "a saved list", at_random, package, saved),
     is_within(52_000, "a folder for each file", sparse, some_sparse),
+    is_within(72_000, "20,000 required exceptions", sparse, some_sparse, exceptions),
     is_within(2000, "2,000 nested folders", deep, nested),
   ]
 
