@@ -6,6 +6,11 @@
   has a kept file somewhere below it. So a file in a new folder may go either way.
 - Is a file that takes the place of one of the tree's folders a later file, or one in a folder that
   takes the place of a file? It's taken not to be, so nothing is promised for it.
+- May a setting's line stay if intricate required patterns already do its job? It's taken that it
+  may, though rule 7 has no allowance for that, since a spare line is safer than a missing one. Only
+  a pattern whose last name is all stars counts as matching every later name in a folder. So
+  `/tmp/*` makes `/tmp/` needless, but `/tmp/?*` doesn't, and nor does `/tmp/*` if it's followed by
+  `!a` and then `a`.
 
 The owner has decided these:
 - The output is one gitignore file for the top of the tree, matched with case.
@@ -45,6 +50,9 @@ The owner has decided these:
   whose last name is `*` or `**` already ignores all of it, with no required exception after that.
 - A folder that comes back whole still needs a line for each file in it that a required pattern
   matches itself. So `vendor/**` costs a line for each kept file, where `vendor/` doesn't.
+- If a/b is set to ignore and neither folder exists, the line is `/a/b/` and not `/a/`. With no
+  setting above them, several such folders may share a wider line, as other ignored folders do.
+- If a call has more than one fault, a bad tree is reported first, and then a bad setting.
 - A file may be listed twice with the same mark, and gets a decision each time.
 - A backslash is part of a name, and not a separator. Names aren't normalized, and can't hold a NUL.
 - A line feed or a carriage return in a name is written as a set in brackets, with control
