@@ -91,7 +91,7 @@ test "nothing is added to a saved list that already follows the settings" {
 
 // Returns later files with each of these names, or in a new folder that has it, in every folder.
 fn paths_with(names: [Text], files: [File], set: [Setting]) -> List<Text> {
-  tails = names.flat_map(name => [name, "{name}/new", "new/{name}", "new/{name}/new"])
+  tails = names.flat_map(name => [name, "new/{name}/new"] + names.map(inner => "{name}/{inner}"))
   paths = places_in(files, set).flat_map(place => tails.map(tail => place + tail))
   paths.filter(path => can_be_added(path, files))
 }
