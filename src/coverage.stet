@@ -121,7 +121,8 @@ fn folders_in_place(tree: Tree, index: Index, place: Str) -> List<EntryId> {
   start = if is_any_depth(place) {
     Start { path: Start.of(place).path.trim_suffix("/"), name: "" }
   } else {
-    Start.of(place.trim_suffix("/*"))
+    // The slash stays, so that spaces at the end of the folder's name aren't trimmed.
+    Start.of(place.trim_suffix("*"))
   }
 
   ([root] + index.candidates(start)).filter(id => {

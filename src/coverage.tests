@@ -1,6 +1,7 @@
 import random
 
 import ./required { required_lines }
+import ./tree { File }
 import ../tests/model { excludes, fate_by }
 import ../tests/samples { any_files, contradicted_required, marked, odd_names, plain_names }
 
@@ -54,4 +55,11 @@ test "what's said of a folder is true of each new name in it, by the model" (
         or required.any(line => fate_by(line, "{path}/b/{name}", is_folder) is not none)
     }
   }
+}
+
+test "a folder is found even if its name is a space" {
+  files = [File { path: "a/ /1", fate: :kept }]
+  tree = Tree.new(files)
+  expect coverage(tree, required_lines(tree, ["/a/ /*", "!/a/ /b"]), true)[2]
+    == Coverage { is_whole: true, may_keep: true }
 }
