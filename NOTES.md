@@ -1,16 +1,10 @@
 # Notes
 
 ## Open questions about the spec
-- A required exception keeps a later file under a setting to ignore if it's "directly in the top or
-  in a folder with a kept file at any depth". This is read as: the file's own folder is the top, or
-  has a kept file somewhere below it. So a file in a new folder may go either way.
-- Is a file that takes the place of one of the tree's folders a later file, or one in a folder that
-  takes the place of a file? It's taken not to be, so nothing is promised for it.
-- May a setting's line stay if intricate required patterns already do its job? It's taken that it
-  may, though rule 7 has no allowance for that, since a spare line is safer than a missing one. Only
-  a pattern whose last name is all stars counts as matching every later name in a folder. So
-  `/tmp/*` makes `/tmp/` needless, but `/tmp/?*` doesn't, and nor does `/tmp/*` if it's followed by
-  `!a` and then `a`.
+- How should a comment's example show a line ending? Written as it is, a line feed would make the
+  rest of the name a pattern, against rules 1 and 4, and git would drop a carriage return at the end
+  of the path. So those two are written as `\n` and `\r`, and all else stays as it is. A name that
+  really has a backslash and that letter looks the same.
 
 The owner has decided these:
 - The output is one gitignore file for the top of the tree, matched with case.
@@ -20,6 +14,9 @@ The owner has decided these:
   later file there. That's unless a setting keeps later files in it.
 - Neither the shortest list nor the fewest exceptions is promised.
 - A required pattern that git and its manual read differently is refused.
+- Under a setting to ignore, a required exception keeps a later file when the file's own folder is
+  the top, or has a kept file somewhere below it.
+- Nothing is promised where a file replaces a folder, or a folder replaces a file.
 
 ## Rules that must always hold
 1. The file ignores every file that I marked as ignored, and none that I marked as kept.
@@ -29,7 +26,8 @@ The owner has decided these:
 5. The same tree and settings give the same text, in whatever order I list them, and however often.
 6. The line that's reported for a file is the one that really decides it.
 7. No line is added that could be left out. One that shuts later files out of a folder that was
-   brought back doesn't count as such, and nor does one that a setting needs.
+   brought back doesn't count as such, and nor does a comment or a line that a setting needs. A
+   setting's line may also stay when intricate required patterns already do its job.
 8. An exception after the required lines names one file or one folder, by its whole path.
 9. A later file that my required patterns would ignore by themselves is still ignored. The one
    allowance is a folder whose files I all keep, if they exclude it or a folder above it. There they
@@ -40,6 +38,9 @@ The owner has decided these:
     its folder is the top or has a kept file at any depth, and may go either way elsewhere.
 11. A setting never changes the fate of a file that's in the tree, and one that only repeats what
     the settings above it give adds no line.
+12. Each comment that the package adds gives the true count for the line below it, and an example
+    that this line really decides.
+13. If I don't ask for comments, none is added. If I do, I get the same patterns in the same order.
 
 ## Other rules
 - Between lists of one length, the one with fewer exceptions is preferred, and then usually the one
@@ -52,10 +53,14 @@ The owner has decided these:
   matches itself. So `vendor/**` costs a line for each kept file, where `vendor/` doesn't.
 - If a/b is set to ignore and neither folder exists, the line is `/a/b/` and not `/a/`. With no
   setting above them, several such folders may share a wider line, as other ignored folders do.
+- Only a required pattern whose last name is all stars counts as matching every later name in a
+  folder. So `/tmp/*` makes a setting's `/tmp/` needless, but `/tmp/?*` doesn't, and nor does
+  `/tmp/*` if it's followed by `!a` and then `a`.
 - If a call has more than one fault, a bad tree is reported first, and then a bad setting.
-- A file may be listed twice with the same mark, and gets a decision each time.
+- A file may be listed twice with the same mark, and gets a decision each time. A comment counts it
+  once.
 - A backslash is part of a name, and not a separator. Names aren't normalized, and can't hold a NUL.
-- A line feed or a carriage return in a name is written as a set in brackets, with control
-  characters in it, since gitignore has no escape for them. That's so even in an exception that
-  names one file. The set matches no other character, though the line feed's does match some bytes
-  that are never in UTF-8.
+- In a pattern, a line feed or a carriage return in a name is written as a set in brackets, with
+  control characters in it, since gitignore has no escape for them. That's so even in an exception
+  that names one file. The set matches no other character, though the line feed's does match some
+  bytes that are never in UTF-8.
