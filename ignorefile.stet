@@ -10,6 +10,7 @@ pub module
 
 part proofs/decisions
 
+import ./src/comments { comment_for }
 import ./src/drafting { choose_lines }
 import ./src/escaping { is_whole_line }
 import ./src/lines { apply, are_true_to_text, is_as_in_git, required_texts }
@@ -59,8 +60,11 @@ pub data IgnoreFile {
 // Each of `must_stay` becomes a line, unchanged and in order, and may be a comment or blank. Where
 // one contradicts a file's mark, the mark wins. They still hold for files that are added later,
 // except that an excluded folder comes back whole if all of its files are kept.
-pub fn build(files: [File], must_stay: [Str] = []) -> IgnoreFile fails BadTree | BadPattern
-    uses nothing {
+//
+// `with_comments` puts a line such as `# 12 files, such as src/a.o` above each of the package's own
+// lines that decides two or more files. It doesn't change which patterns are chosen.
+pub fn build(files: [File], must_stay: [Str] = [], with_comments: Bool = false) -> IgnoreFile
+    fails BadTree | BadPattern uses nothing {
   // A list that isn't a tree is refused. A tree is only refused for an unusual pattern.
   claim (fails BadTree) == not is_tree(files)
   claim if is_tree(files) and must_stay.all(pattern => is_ordinary(pattern)) { succeeds }
@@ -79,7 +83,10 @@ pub fn build(files: [File], must_stay: [Str] = []) -> IgnoreFile fails BadTree |
     result.lines.filter(line => line.is_required).map(line => line.text) == must_stay
   }
 
-  build_for(files, Tree.new(files), Map(), must_stay)
+  // No comment is added unless it's asked for.
+  claim if succeeds and not with_comments { not result.lines.any(line => is_added_comment(line)) }
+
+  build_for(files, Tree.new(files), Map(), must_stay, with_comments)
 }
 
 // Does what `build` does, and also keeps or ignores the files that are added to a folder later, as
@@ -91,6 +98,7 @@ pub fn build_with_settings(
   files: [File],
   later_files: [Setting],
   must_stay: [Str] = [],
+  with_comments: Bool = false,
 ) -> IgnoreFile fails BadTree | BadSetting | BadPattern uses nothing {
   // A setting is refused just if it's invalid. A tree with valid settings is accepted as in
   // `build`.
@@ -104,6 +112,7 @@ pub fn build_with_settings(
 
   // Whatever is set, the result is all that `build` claims of its own.
   claim if succeeds { is_right(files, must_stay, result) }
+  claim if succeeds and not with_comments { not result.lines.any(line => is_added_comment(line)) }
 
   today = Tree.new(files)
   set = by_folder(files, later_files)
@@ -114,22 +123,29 @@ pub fn build_with_settings(
   }
 
   marked.turn_into_folders(files.size)
-  build_for(files, marked, set, must_stay)
+  build_for(files, marked, set, must_stay, with_comments)
 }
 
-fn build_for(files: [File], take marked: Tree, set: Map<Str, Fate>, must_stay: [Str]) -> IgnoreFile
-    fails BadPattern {
+fn build_for(
+  files: [File],
+  take marked: Tree,
+  set: Map<Str, Fate>,
+  must_stay: [Str],
+  with_comments: Bool,
+) -> IgnoreFile fails BadPattern {
   proved require every id in marked.file_ids {
     root < id < marked.entries.size and not marked.entries[id].is_folder
   }
 
   claim if must_stay.all(pattern => is_ordinary(pattern)) { succeeds }
   claim if succeeds { is_right(files, must_stay, result) }
+  claim if succeeds and not with_comments { not result.lines.any(line => is_added_comment(line)) }
 
   must_stay_lines = required_lines(marked, must_stay)
   later = Outlook.new(marked, set, must_stay_lines)
   marked.keep_open(later.folders_to_keep(marked))
-  built = describe(marked, choose_lines(marked, later, must_stay_lines))
+  plain = describe(marked, choose_lines(marked, later, must_stay_lines))
+  built = if with_comments { commented(plain) } else { plain }
 
   // A wrong ignore file could leave a file out of a backup unnoticed, so a crash is better.
   if not agrees(files, built.decisions) { panic("the chosen lines don't give the marked fates") }
@@ -181,6 +197,38 @@ fn decision(marked: Tree, id: tree.EntryId, verdict: lines.Verdict) -> Decision 
   }
 }
 
+// Puts a comment above each broad line of the package's own, and numbers the lines again.
+fn commented(plain: IgnoreFile) -> IgnoreFile {
+  decided = paths_by_line(plain)
+  var numbered = List<Line>(), new_numbers = List<Int>()
+  for at, line in plain.lines {
+    if not line.is_required and comment_for(decided[at]) is some(text) {
+      numbered.push(Line { number: numbered.size + 1, text, is_required: false })
+    }
+
+    numbered.push(Line { ..line, number: numbered.size + 1 })
+    new_numbers.push(numbered.size)
+  }
+
+  IgnoreFile {
+    text: numbered.map(line => "{line.text}\n").join(""),
+    lines: numbered,
+    decisions: plain.decisions.map(before => {
+      Decision { ..before, line_number: before.line_number.map(number => new_numbers[number - 1]) }
+    }),
+  }
+}
+
+// Returns, for each line, the paths of the files that it decides.
+fn paths_by_line(built: IgnoreFile) -> List<List<Text>> {
+  var paths = List<List<Text>>.filled(built.lines.size, [])
+  for decided in built.decisions {
+    if decided.line_number is some(number) { paths[number - 1].push(decided.path) }
+  }
+
+  paths
+}
+
 fn agrees(files: [File], decisions: [Decision]) -> Bool {
   decisions.size == files.size and every i, file in files {
     decisions[i].path == file.path and decisions[i].fate == file.fate
@@ -194,8 +242,8 @@ spec fn is_right(files: [File], must_stay: [Str], built: IgnoreFile) -> Bool {
     and built.lines.filter(line => line.is_required).map(line => line.text) == must_stay
 }
 
-// Whether git would split the text into these lines, with these numbers, and each added line is of
-// a kind that `reading` knows.
+// Whether git would split the text into these lines, with these numbers, and each added line is a
+// comment or of a kind that `reading` knows.
 spec fn is_made_of(text: [u8], numbered: [Line]) -> Bool {
   parts = text.parts('\n')
   parts.size == numbered.size + 1
@@ -204,7 +252,7 @@ spec fn is_made_of(text: [u8], numbered: [Line]) -> Bool {
       line.text == parts[at]
         and line.number == at + 1
         and is_whole_line(line.text)
-        and (line.is_required or reading(line.text) is not none)
+        and (line.is_required or is_added_comment(line) or reading(line.text) is not none)
     }
 }
 
@@ -233,7 +281,9 @@ spec fn can_be_reached(numbered: [Line], path: [u8]) -> Bool {
 // Whether this line can match, and no later one has to. The number 0 stands for no line.
 spec fn can_be_last(numbered: [Line], number: Int, path: [u8], is_folder: Bool) -> Bool {
   0 <= number <= numbered.size and every at, line in numbered {
-    if not line.is_required and at + 1 >= number {
+    if is_added_comment(line) {
+      at + 1 != number
+    } else if not line.is_required and at + 1 >= number {
       reading(line.text) is some(meaning) and meaning.matches(path, is_folder) == (at + 1 == number)
     }
   }
@@ -242,3 +292,5 @@ spec fn can_be_last(numbered: [Line], number: Int, path: [u8], is_folder: Bool) 
 spec fn ignores(numbered: [Line], number: Int) -> Bool {
   numbered.get(number - 1) is some(line) and not line.text.starts_with("!")
 }
+
+spec fn is_added_comment(line: Line) -> Bool { not line.is_required and line.text.starts_with("#") }

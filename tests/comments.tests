@@ -1,0 +1,82 @@
+// The owner's cases for comments, and others like them.
+
+import ignorefile { File, Line, build, build_with_settings }
+
+import ./model
+import ./samples { marked, settings }
+
+// Returns the list's lines, with comments. Its decisions have to count those among the lines.
+fn lines_for(list: Str, must_stay: [Str] = []) -> List<Text> {
+  files = marked(list)
+  built = build(files, must_stay, with_comments: true)
+  expect built.decisions == model.decisions(built.text, files)
+  built.lines.map(line => line.text)
+}
+
+const project = "+main.c +tests/run.c -tests/run.log -make.log -build/app"
+
+test "a comment is a numbered line, and isn't required" {
+  built = build(marked(project), [".env"], with_comments: true)
+  expect built.text == "# 2 files, such as make.log\n*.log\n/build/\n.env\n"
+  expect built.lines == [
+    Line { number: 1, text: "# 2 files, such as make.log", is_required: false },
+    Line { number: 2, text: "*.log", is_required: false },
+    Line { number: 3, text: "/build/", is_required: false },
+    Line { number: 4, text: ".env", is_required: true },
+  ]
+
+  expect built.decisions.map(decision => decision.line_number) == [none, none, 2, 2, 3]
+}
+
+test "comments are off unless they're asked for" {
+  expect build(marked(project), [".env"]).text == "*.log\n/build/\n.env\n"
+  expect build_with_settings(marked(project), [], [".env"]).text == "*.log\n/build/\n.env\n"
+}
+
+test "an exception gets a comment, and its files don't count for the line that it overrules" {
+  kept = "+a.c +x/b.c +y/f.c +keep/1.log +keep/2.log +keep/3.log"
+  expect lines_for("{kept} -a.log -b.log -x/c.log -x/d.log -y/e.log")
+    == ["# 5 files, such as a.log", "*.log", "# 3 files, such as keep/1.log", "!/keep/*.log"]
+}
+
+test "a required line gets no comment" {
+  expect lines_for("+a.c -a.o -b.o -out/1 -out/2", ["# objects", "*.o"])
+    == ["# 2 files, such as out/1", "/out/", "# objects", "*.o"]
+}
+
+test "a line after the required ones gets a comment, unless it decides one file or none" {
+  expect lines_for("+a +out/keep -out/b -out/c", ["out/"])
+    == ["out/", "!/out/", "# 2 files, such as out/b", "/out/*", "!/out/keep"]
+}
+
+test "a line that brings a folder back whole decides none of its files" {
+  expect lines_for("+vendor/a +vendor/b", ["vendor/"]) == ["vendor/", "!/vendor/"]
+}
+
+test "comments work with settings, and a set folder doesn't count as a file" {
+  files = marked("+a.txt -cache/1 -cache/2 -old.pdf")
+  set = settings(each("+ -Downloads", "+ -Downloads -Downloads/a -Downloads/b -cache/0"))
+  expect build_with_settings(files, set, with_comments: true).text.lines()
+    == ["/Downloads/", "# 2 files, such as cache/1", "/cache/", "/old.pdf"]
+}
+
+test "an example's wildcards take no backslashes" {
+  expect lines_for("+a.c -cache/a.log -cache/[1].log -cache/b/c")
+    == ["# 3 files, such as cache/[1].log", "/cache/"]
+}
+
+test "the example is the first by its whole path, and not name by name" {
+  expect lines_for("+a.c -out/a/1 -out/a.b -out/b") == ["# 3 files, such as out/a.b", "/out/"]
+}
+
+test "a line feed in an example doesn't start a pattern" {
+  files = marked("+a.c -out/b") + [File { path: "out/a\n*", fate: :ignored }]
+  built = build(files, with_comments: true)
+  expect built.text.lines() == [`# 2 files, such as out/a\n*`, "/out/"]
+  expect built.decisions == model.decisions(built.text, files)
+}
+
+test "a saved list's comments stay as they are, like any required line" {
+  saved = lines_for("+a.c -out/1 -out/2")
+  expect lines_for("+a.c -out/0 -out/1 -out/2", saved) == saved
+}
