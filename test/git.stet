@@ -44,12 +44,15 @@ fn main() -> u8 {
     for seed in 0..tree_count {
       var rng = random.new(seed)
       files = any_files(edit rng)
-      built = ignorefile.build(files, any_required(edit rng))
-      io.save("{folder}/.gitignore", built.text, durable: false)
-      if real_git.ask(folder, files.map(file => file.path)) != built.decisions.map(Answer.of)
-          or model.decisions(built.text, files) != built.decisions {
-        Log.line("git or the model disagrees about the tree with seed {seed}, for {built.text}")
-        return 1
+      required = any_required(edit rng)
+      for with_comments in [false, true] {
+        built = ignorefile.build(files, required, with_comments)
+        io.save("{folder}/.gitignore", built.text, durable: false)
+        if real_git.ask(folder, files.map(file => file.path)) != built.decisions.map(Answer.of)
+            or model.decisions(built.text, files) != built.decisions {
+          Log.line("git or the model disagrees about the tree with seed {seed}, for {built.text}")
+          return 1
+        }
       }
 
       if not keeps_later_files_out(folder, edit rng, files) {
