@@ -8,7 +8,7 @@
 
 pub module
 
-part proofs/decisions
+part proofs/comments, proofs/decisions
 
 import ./src/comments { comment_for }
 import ./src/drafting { choose_lines }
@@ -166,6 +166,9 @@ fn describe(marked: Tree, chosen: [lines.Line]) -> IgnoreFile {
     same_required(chosen, result.lines)
   }
 
+  claim not result.lines.any(line => is_added_comment(line))
+  claim every decided in result.decisions { not decided.path.has(0) }
+
   verdicts = apply(marked, chosen)
   ended = chosen.map(line => "{line.text}\n")
   built = IgnoreFile {
@@ -199,10 +202,24 @@ fn decision(marked: Tree, id: tree.EntryId, verdict: lines.Verdict) -> Decision 
 
 // Puts a comment above each broad line of the package's own, and numbers the lines again.
 fn commented(plain: IgnoreFile) -> IgnoreFile {
-  decided = paths_by_line(plain)
+  proved require is_made_of(plain.text, plain.lines)
+  proved require every decided in plain.decisions {
+    follows_from(plain.lines, decided) and not decided.path.has(0)
+  }
+
+  claim is_made_of(result.text, result.lines)
+  claim every decided in result.decisions { follows_from(result.lines, decided) }
+  claim result.lines.filter(line => line.is_required).map(line => line.text)
+    == plain.lines.filter(line => line.is_required).map(line => line.text)
+
+  paths = paths_by_line(plain)
   var numbered = List<Line>(), new_numbers = List<Int>()
   for at, line in plain.lines {
-    if not line.is_required and comment_for(decided[at]) is some(text) {
+    invariant new_numbers.size == at and is_spread_out(plain.lines, numbered, new_numbers)
+    invariant numbered.filter(done => done.is_required).map(done => done.text)
+      == plain.lines[..at].filter(done => done.is_required).map(done => done.text)
+
+    if not line.is_required and comment_for(paths[at]) is some(text) {
       numbered.push(Line { number: numbered.size + 1, text, is_required: false })
     }
 
@@ -210,19 +227,34 @@ fn commented(plain: IgnoreFile) -> IgnoreFile {
     new_numbers.push(numbered.size)
   }
 
-  IgnoreFile {
-    text: numbered.map(line => "{line.text}\n").join(""),
+  ended = numbered.map(line => "{line.text}\n")
+  built = IgnoreFile {
+    text: ended.join(""),
     lines: numbered,
     decisions: plain.decisions.map(before => {
       Decision { ..before, line_number: before.line_number.map(number => new_numbers[number - 1]) }
     }),
   }
+
+  proof lines_split(ended, built.lines.map(line => line.text), [])
+  prove every at, before in plain.decisions { follows_from(built.lines, built.decisions[at]) } by {
+    still_follows(plain.lines, built.lines, new_numbers, before, built.decisions[at])
+  }
+
+  built
 }
 
 // Returns, for each line, the paths of the files that it decides.
 fn paths_by_line(built: IgnoreFile) -> List<List<Text>> {
+  claim result.size == built.lines.size
+  claim every at, found in result { found == paths_decided_by(built.decisions, at + 1) }
+
   var paths = List<List<Text>>.filled(built.lines.size, [])
-  for decided in built.decisions {
+  for done, decided in built.decisions {
+    invariant every at, found in paths {
+      found == paths_decided_by(built.decisions[..done], at + 1)
+    }
+
     if decided.line_number is some(number) { paths[number - 1].push(decided.path) }
   }
 
@@ -291,6 +323,10 @@ spec fn can_be_last(numbered: [Line], number: Int, path: [u8], is_folder: Bool) 
 
 spec fn ignores(numbered: [Line], number: Int) -> Bool {
   numbered.get(number - 1) is some(line) and not line.text.starts_with("!")
+}
+
+spec fn paths_decided_by(decisions: [Decision], number: Int) -> [Text] {
+  decisions.filter(decided => decided.line_number == number).map(decided => decided.path)
 }
 
 spec fn is_added_comment(line: Line) -> Bool { not line.is_required and line.text.starts_with("#") }

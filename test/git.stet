@@ -44,7 +44,8 @@ fn main() -> u8 {
     for seed in 0..tree_count {
       var rng = random.new(seed)
       files = any_files(edit rng)
-      required = any_required(edit rng)
+      patterns = any_required(edit rng)
+      required = patterns.map(pattern => pattern[..])
       for with_comments in [false, true] {
         built = ignorefile.build(files, required, with_comments)
         io.save("{folder}/.gitignore", built.text, durable: false)

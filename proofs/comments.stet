@@ -1,0 +1,83 @@
+// Why a file still says the same once `commented` has added its comments.
+
+part of ignorefile
+
+// Whether these are the first of the plain lines, in order and with these numbers, and nothing else
+// but comments.
+spec fn is_spread_out(plain: [Line], numbered: [Line], new_numbers: [Int]) -> Bool {
+  new_numbers.size <= plain.size
+    and (every at, number in new_numbers {
+      1 <= number <= numbered.size
+        and numbered[number - 1].text == plain[at].text
+        and numbered[number - 1].is_required == plain[at].is_required
+        and every earlier in 0..at { new_numbers[earlier] < number }
+    })
+    and every at, line in numbered {
+      line.number == at + 1
+        and is_whole_line(line.text)
+        and (is_added_comment(line) or new_numbers.has(at + 1))
+    }
+}
+
+// The number 0 stands for no line.
+spec fn new_number(new_numbers: [Int], number: Int) -> Int { new_numbers.get(number - 1) else 0 }
+
+spec fn is_renumbered(before: Decision, after: Decision, new_numbers: [Int]) -> Bool {
+  after.path == before.path
+    and after.fate == before.fate
+    and after.excluded_folder == before.excluded_folder
+    and after.line_number != 0
+    and (after.line_number else 0) == new_number(new_numbers, before.line_number else 0)
+}
+
+proof fn still_last(
+  plain: [Line],
+  numbered: [Line],
+  new_numbers: [Int],
+  number: Int,
+  path: [u8],
+  is_folder: Bool,
+) {
+  require is_spread_out(plain, numbered, new_numbers), new_numbers.size == plain.size
+
+  claim if can_be_last(plain, number, path, is_folder) {
+    can_be_last(numbered, new_number(new_numbers, number), path, is_folder)
+      and ignores(numbered, new_number(new_numbers, number)) == ignores(plain, number)
+  }
+}
+
+proof fn still_reached(plain: [Line], numbered: [Line], new_numbers: [Int], path: [u8]) {
+  require is_spread_out(plain, numbered, new_numbers), new_numbers.size == plain.size
+  require can_be_reached(plain, path)
+
+  claim can_be_reached(numbered, path)
+
+  prove every at in 0..path.size {
+    every number in 0..=plain.size {
+      if can_be_last(plain, number, path[..at], true) and not ignores(plain, number) {
+        can_be_last(numbered, new_number(new_numbers, number), path[..at], true)
+          and not ignores(numbered, new_number(new_numbers, number))
+      }
+    }
+  } by {
+    still_last(plain, numbered, new_numbers, number, path[..at], true)
+  }
+}
+
+proof fn still_follows(
+  plain: [Line],
+  numbered: [Line],
+  new_numbers: [Int],
+  before: Decision,
+  after: Decision,
+) {
+  require is_spread_out(plain, numbered, new_numbers), new_numbers.size == plain.size
+  require follows_from(plain, before), is_renumbered(before, after, new_numbers)
+
+  claim follows_from(numbered, after)
+
+  matched = before.excluded_folder else before.path
+  is_folder = before.excluded_folder is not none
+  still_reached(plain, numbered, new_numbers, matched)
+  still_last(plain, numbered, new_numbers, before.line_number else 0, matched, is_folder)
+}
