@@ -10,7 +10,7 @@ pub module
 
 part proofs/comments, proofs/decisions
 
-import ./src/comments { comment_for }
+import ./src/comments { comment_for, file_count, is_comment_for }
 import ./src/drafting { choose_lines }
 import ./src/escaping { is_whole_line }
 import ./src/lines { apply, are_true_to_text, is_as_in_git, required_texts }
@@ -83,8 +83,9 @@ pub fn build(files: [File], must_stay: [Str] = [], with_comments: Bool = false) 
     result.lines.filter(line => line.is_required).map(line => line.text) == must_stay
   }
 
-  // No comment is added unless it's asked for.
+  // No comment is added unless it's asked for, and then each broad line gets a true one.
   claim if succeeds and not with_comments { not result.lines.any(line => is_added_comment(line)) }
+  claim if succeeds and with_comments { has_true_comments(result.lines, result.decisions) }
 
   build_for(files, Tree.new(files), Map(), must_stay, with_comments)
 }
@@ -113,6 +114,7 @@ pub fn build_with_settings(
   // Whatever is set, the result is all that `build` claims of its own.
   claim if succeeds { is_right(files, must_stay, result) }
   claim if succeeds and not with_comments { not result.lines.any(line => is_added_comment(line)) }
+  claim if succeeds and with_comments { has_true_comments(result.lines, result.decisions) }
 
   today = Tree.new(files)
   set = by_folder(files, later_files)
@@ -140,6 +142,7 @@ fn build_for(
   claim if must_stay.all(pattern => is_ordinary(pattern)) { succeeds }
   claim if succeeds { is_right(files, must_stay, result) }
   claim if succeeds and not with_comments { not result.lines.any(line => is_added_comment(line)) }
+  claim if succeeds and with_comments { has_true_comments(result.lines, result.decisions) }
 
   must_stay_lines = required_lines(marked, must_stay)
   later = Outlook.new(marked, set, must_stay_lines)
@@ -203,6 +206,7 @@ fn decision(marked: Tree, id: tree.EntryId, verdict: lines.Verdict) -> Decision 
 // Puts a comment above each broad line of the package's own, and numbers the lines again.
 fn commented(plain: IgnoreFile) -> IgnoreFile {
   proved require is_made_of(plain.text, plain.lines)
+  proved require not plain.lines.any(line => is_added_comment(line))
   proved require every decided in plain.decisions {
     follows_from(plain.lines, decided) and not decided.path.has(0)
   }
@@ -211,11 +215,13 @@ fn commented(plain: IgnoreFile) -> IgnoreFile {
   claim every decided in result.decisions { follows_from(result.lines, decided) }
   claim result.lines.filter(line => line.is_required).map(line => line.text)
     == plain.lines.filter(line => line.is_required).map(line => line.text)
+  claim has_true_comments(result.lines, result.decisions)
 
   paths = paths_by_line(plain)
   var numbered = List<Line>(), new_numbers = List<Int>()
   for at, line in plain.lines {
     invariant new_numbers.size == at and is_spread_out(plain.lines, numbered, new_numbers)
+    invariant are_placed(plain, numbered, new_numbers)
     invariant numbered.filter(done => done.is_required).map(done => done.text)
       == plain.lines[..at].filter(done => done.is_required).map(done => done.text)
 
@@ -241,6 +247,7 @@ fn commented(plain: IgnoreFile) -> IgnoreFile {
     still_follows(plain.lines, built.lines, new_numbers, before, built.decisions[at])
   }
 
+  proof comments_are_true(plain, built, new_numbers)
   built
 }
 
@@ -323,6 +330,20 @@ spec fn can_be_last(numbered: [Line], number: Int, path: [u8], is_folder: Bool) 
 
 spec fn ignores(numbered: [Line], number: Int) -> Bool {
   numbered.get(number - 1) is some(line) and not line.text.starts_with("!")
+}
+
+// Whether just those of the package's own lines that decide two or more files have a comment added
+// directly above them, and it gives the count and the first of those files.
+spec fn has_true_comments(numbered: [Line], decisions: [Decision]) -> Bool {
+  every at, line in numbered {
+    if is_added_comment(line) {
+      numbered.get(at + 1) is some(below)
+        and not (below.is_required or is_added_comment(below))
+        and is_comment_for(line.text, paths_decided_by(decisions, below.number))
+    } else if not line.is_required and file_count(paths_decided_by(decisions, line.number)) >= 2 {
+      numbered.get(at - 1) is some(above) and is_added_comment(above)
+    }
+  }
 }
 
 spec fn paths_decided_by(decisions: [Decision], number: Int) -> [Text] {

@@ -81,3 +81,54 @@ proof fn still_follows(
   still_reached(plain, numbered, new_numbers, matched)
   still_last(plain, numbered, new_numbers, before.line_number else 0, matched, is_folder)
 }
+
+// Whether each line so far has the comment that its files call for, and there's no other.
+spec fn are_placed(plain: IgnoreFile, numbered: [Line], new_numbers: [Int]) -> Bool {
+  (every at, line in numbered {
+    if is_added_comment(line) { new_numbers.has(at + 2) }
+  })
+    and every at, number in new_numbers {
+      has_its_comment(numbered, number, paths_decided_by(plain.decisions, at + 1))
+    }
+}
+
+spec fn has_its_comment(numbered: [Line], number: Int, paths: [Text]) -> Bool {
+  line = numbered.get(number - 1) else return false
+  if numbered.get(number - 2) is some(above) and is_added_comment(above) {
+    not line.is_required and is_comment_for(above.text, paths)
+  } else {
+    line.is_required or file_count(paths) < 2
+  }
+}
+
+proof fn same_paths(before: [Decision], after: [Decision], was: Int, now: Int) {
+  require before.size == after.size
+  require every at, decided in before {
+    after[at].path == decided.path
+      and (after[at].line_number == now) == (decided.line_number == was)
+  }
+
+  claim paths_decided_by(after, now) == paths_decided_by(before, was)
+
+  if before.size > 0 {
+    same_paths(before[..before.size - 1], after[..before.size - 1], was, now)
+  }
+}
+
+proof fn comments_are_true(plain: IgnoreFile, built: IgnoreFile, new_numbers: [Int]) {
+  require is_spread_out(plain.lines, built.lines, new_numbers), new_numbers.size == plain.lines.size
+  require are_placed(plain, built.lines, new_numbers)
+  require not plain.lines.any(line => is_added_comment(line))
+  require built.decisions.size == plain.decisions.size
+  require every at, before in plain.decisions {
+    is_renumbered(before, built.decisions[at], new_numbers)
+  }
+
+  claim has_true_comments(built.lines, built.decisions)
+
+  prove every at, number in new_numbers {
+    paths_decided_by(built.decisions, number) == paths_decided_by(plain.decisions, at + 1)
+  } by {
+    same_paths(plain.decisions, built.decisions, at + 1, number)
+  }
+}
