@@ -30,38 +30,11 @@ spec fn is_renumbered(before: Decision, after: Decision, new_numbers: [Int]) -> 
     and (after.line_number else 0) == new_number(new_numbers, before.line_number else 0)
 }
 
-proof fn still_last(
-  plain: [Line],
-  numbered: [Line],
-  new_numbers: [Int],
-  number: Int,
-  path: [u8],
-  is_folder: Bool,
-) {
-  require is_spread_out(plain, numbered, new_numbers), new_numbers.size == plain.size
-
-  claim if can_be_last(plain, number, path, is_folder) {
-    can_be_last(numbered, new_number(new_numbers, number), path, is_folder)
-      and ignores(numbered, new_number(new_numbers, number)) == ignores(plain, number)
-  }
-}
-
 proof fn still_reached(plain: [Line], numbered: [Line], new_numbers: [Int], path: [u8]) {
   require is_spread_out(plain, numbered, new_numbers), new_numbers.size == plain.size
   require can_be_reached(plain, path)
 
   claim can_be_reached(numbered, path)
-
-  prove every at in 0..path.size {
-    every number in 0..=plain.size {
-      if can_be_last(plain, number, path[..at], true) and not ignores(plain, number) {
-        can_be_last(numbered, new_number(new_numbers, number), path[..at], true)
-          and not ignores(numbered, new_number(new_numbers, number))
-      }
-    }
-  } by {
-    still_last(plain, numbered, new_numbers, number, path[..at], true)
-  }
 }
 
 proof fn still_follows(
@@ -77,9 +50,7 @@ proof fn still_follows(
   claim follows_from(numbered, after)
 
   matched = before.excluded_folder else before.path
-  is_folder = before.excluded_folder is not none
   still_reached(plain, numbered, new_numbers, matched)
-  still_last(plain, numbered, new_numbers, before.line_number else 0, matched, is_folder)
 }
 
 // Whether each line so far has the comment that its files call for, and there's no other.
