@@ -71,6 +71,24 @@ test "a folder that doesn't exist is ignored alone, and not with those on the wa
   expect lines_for("-x/y/z", "+a", later: "-x/y/z/1") == ["/x/y/z/"]
 }
 
+test "two folders that are set to ignore don't shut out every new folder" {
+  expect lines_for("-Downloads -Trash", "+a.txt", later: "+Documents/new.txt -Downloads/x -Trash/y")
+    == ["/Downloads/", "/Trash/"]
+}
+
+test "nor do they share a line with a folder that was only unticked" {
+  files = "+a.txt -Downloads/x.zip -build/app"
+  expect lines_for("-Downloads -Trash", files, later: "+Documents/new.txt").sorted()
+    == ["/Downloads/", "/Trash/", "/build/"]
+}
+
+test "nor a name, nor the line of a folder above them" {
+  files = "+p/a.js +q/b.js +r/c.js -var/tmp/1"
+  later = "+r/cache/x +var/new -p/cache/x -var/tmp/2 -r/new.key"
+  expect lines_for("-p/cache -q/cache -var/tmp", files, later, ["*.key"])
+    == ["/p/cache/", "/q/cache/", "/var/tmp/", "*.key"]
+}
+
 test "folders that are set to ignore can share a name" {
   expect lines_for("-a/tmp -b/tmp -c/tmp", "+a/1 +b/2 +c/3 +d/4", later: "-a/tmp/1 -c/tmp/2/3")
     == ["tmp/"]
