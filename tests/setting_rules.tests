@@ -4,10 +4,10 @@ import ignorefile { File, IgnoreFile, Setting, build, build_with_settings }
 import random
 
 import ./model
-import ./promise { promised_fate, setting_for }
+import ./promise { is_shut_out, promised_fate, setting_for }
 import ./samples {
   any_files, any_required, any_settings, can_be_added, contradicted_required, every_marking,
-  later_paths, places_in, plain_names, random_files, settings,
+  later_paths, pick, places_in, plain_names, random_files, settings,
 }
 
 // Returns the later files that are promised a fate, each marked with it.
@@ -41,6 +41,51 @@ test "each file gets its mark, and each later file what it's promised" (
   required = patterns.map(pattern => pattern[..])
   later = promised(later_paths(edit rng, files, 100, set), set, required, files)
   check_fates(build_with_settings(files, set, required), files, required, later)
+}
+
+// Returns some later files that no setting reaches.
+fn unreached_later(edit rng: random.Rng, files: [File], set: [Setting]) -> List<File> {
+  later_paths(edit rng, files, 100, set)
+    .filter(path => setting_for(path, set, files) is none)
+    .map(path => File { path, fate: :kept })
+}
+
+test "if all that's ignored is under a setting, just the required lines ignore anything else" (
+  seed: u32,
+) {
+  var rng = random.new(seed)
+  drawn = any_files(edit rng)
+  set = any_settings(edit rng, drawn).filter(setting => not setting.folder.is_empty())
+  files = drawn.filter(file => file.fate == :kept or setting_for(file.path, set, drawn) is not none)
+  required = contradicted_required(edit rng, files)
+  text = build_with_settings(files, set, required).text
+  ignored = fates_by(text, unreached_later(edit rng, files, set)).filter(file => file.fate != :kept)
+  expect fates_by(required.join("\n"), ignored) == ignored
+}
+
+test "adding folders that are set to ignore changes nothing outside them" (seed: u32) {
+  var rng = random.new(seed), files = random_files(edit rng, plain_names, 12)
+  var set = any_settings(edit rng, files).filter(_ => rng.chance(0.3))
+  patterns = any_required(edit rng)
+  required = patterns.map(pattern => pattern[..])
+  before = build_with_settings(files, set, required).text
+  for _ in 0..4 {
+    place = pick(edit rng, places_in(files, set)) + pick(edit rng, ["", "", "new/"])
+    folder = place + pick(edit rng, plain_names)
+    is_new = can_be_added(folder, files) and not places_in(files, set).has("{folder}/")
+    if not is_new or setting_for(folder, set, files) is not none { continue }
+
+    // There, one ignored file stops a folder from coming back whole.
+    if is_shut_out(folder, required) { continue }
+
+    set.push(Setting { folder, later: :ignored })
+    for file in random_files(edit rng, plain_names, rng.below(4)) {
+      files.push(File { path: "{folder}/{file.path}", fate: :ignored })
+    }
+  }
+
+  later = unreached_later(edit rng, files, set)
+  expect fates_by(build_with_settings(files, set, required).text, later) == fates_by(before, later)
 }
 
 test "the order of the files and the settings doesn't change the text, and nor do repeats" (
