@@ -5,6 +5,9 @@
   rest of the name a pattern, against rules 1 and 4, and git would drop a carriage return at the end
   of the path. So those two are written as `\n` and `\r`, and all else stays as it is. A name that
   really has a backslash and that letter looks the same.
+- May set folders that stay open share an exception? A set folder is never to count toward a line
+  that reaches outside it, which I took to mean a line that ignores. So after a `/*` for other files,
+  they may still share `!/*/`. An exception for each would shut out every new folder.
 
 The owner has decided these:
 - The output is one gitignore file for the top of the tree, matched with case.
@@ -41,6 +44,8 @@ The owner has decided these:
 12. Each comment that the package adds gives the true count for the line below it, and an example
     that this line really decides.
 13. If I don't ask for comments, none is added. If I do, I get the same patterns in the same order.
+14. If every file that I ignore is under a setting, a later file that no setting reaches is ignored
+    only if my required patterns would ignore it.
 
 ## Other rules
 - Between lists of one length, the one with fewer exceptions is preferred, and then usually the one
@@ -51,8 +56,10 @@ The owner has decided these:
   whose last name is `*` or `**` already ignores all of it, with no required exception after that.
 - A folder that comes back whole still needs a line for each file in it that a required pattern
   matches itself. So `vendor/**` costs a line for each kept file, where `vendor/` doesn't.
-- If a/b is set to ignore and neither folder exists, the line is `/a/b/` and not `/a/`. With no
-  setting above them, several such folders may share a wider line, as other ignored folders do.
+- If a/b is set to ignore, the line is `/a/b/` and not `/a/`, unless a has an ignored file that no
+  setting reaches. The lines for set folders follow those for such files.
+- A list may be longer so that set folders don't count toward a wider line: `*.o`, `/Downloads/` and
+  `/Trash/`, where `/*/` and `/a.o` would also give today's files their marks.
 - Only a required pattern whose last name is all stars counts as matching every later name in a
   folder. So `/tmp/*` makes a setting's `/tmp/` needless, but `/tmp/?*` doesn't, and nor does
   `/tmp/*` if it's followed by `!a` and then `a`.

@@ -1,11 +1,12 @@
-// Chooses the lines of an ignore file. It has five parts, in this order:
+// Chooses the lines of an ignore file. It has six parts, in this order:
 // 1. The lines for whatever the required ones leave undecided, where no setting reaches.
 // 2. The same where a setting does reach, which come second so that they can undo the first there.
 // 3. The required lines, which come late so that they also hold for files that are added later.
 // 4. The lines that reopen folders which the required lines exclude, but which are partly kept.
 // 5. Corrections, for the other entries whose marks contradict the required lines.
+// 6. The same for the set folders with nothing to keep, each of which is named by itself.
 
-import ./later { with_lines_for_settings }
+import ./later { at_full_price, with_lines_for_settings }
 import ./lines { Line, are_true_to_text, own_fates, required_texts }
 import ./outlook { Outlook }
 import ./patterns { Rule }
@@ -37,23 +38,32 @@ pub fn choose_lines(tree: Tree, outlook: Outlook, required: [Line]) -> List<Line
 
   reopened = required + reopening_lines(tree, required)
   ending = reopened + corrections(tree, outlook, reopened)
-  best = best_draft(tree, outlook, ending, [])
+  var drafts = List<List<Line>>()
+  for sheltered in ways_to_shelter(tree, outlook) {
+    for lines in take drafts_for(tree, outlook, ending, sheltered) { drafts.push_unique(lines) }
+  }
 
-  // Each set folder that a line such as `*.log` spills into may need another line to undo it, so
-  // the list can be shorter if they're all left alone.
-  sheltered = outlook.open_folders(tree)
-  if sheltered.is_empty() or outlook.is_reached(root) { return best }
+  best = drafts.remove(best_position(at_full_price(tree, outlook, drafts, ending)))
+  with_lines_for_settings(tree, outlook, best)
+}
 
-  var drafts: List<List<Line>> = [best_draft(tree, outlook, ending, sheltered), best]
-  drafts.remove(best_position(drafts))
+// Each set folder that a line such as `*.log` spills into may need another line to undo it, so the
+// list can be shorter if they're all left alone.
+fn ways_to_shelter(tree: Tree, outlook: Outlook) -> List<List<EntryId>> {
+  open = outlook.open_folders(tree)
+  if open.is_empty() or outlook.is_reached(root) { [[]] } else { [open, []] }
 }
 
 // The planner only nests its rules, but people often write ones that cross, as `*.log` and `/tmp/*`
 // do. So each draft's broad rules are also tried as a start, with the rest planned again after
 // them.
-fn best_draft(tree: Tree, outlook: Outlook, ending: [Line], sheltered: [EntryId]) -> List<Line> {
-  claim required_texts(result) == required_texts(ending)
-  claim if are_true_to_text(tree, ending) { are_true_to_text(tree, result) }
+fn drafts_for(
+  tree: Tree,
+  outlook: Outlook,
+  ending: [Line],
+  sheltered: [EntryId],
+) -> List<List<Line>> {
+  claim every lines in result { can_end_with(tree, lines, ending) }
 
   var drafts = approaches.map(((folders, style)) => {
     draft(tree, outlook, [], ending, folders, style, sheltered)
@@ -61,16 +71,18 @@ fn best_draft(tree: Tree, outlook: Outlook, ending: [Line], sheltered: [EntryId]
 
   for start in broad_starts(drafts) {
     // The prover can find this by itself, but slowly.
-    invariant every lines in drafts {
-      required_texts(lines) == required_texts(ending)
-        and (are_true_to_text(tree, lines) or not are_true_to_text(tree, ending))
-    }
+    invariant every lines in drafts { can_end_with(tree, lines, ending) }
 
     drafts.push(draft(tree, outlook, start, ending, :exclude, :any_rule, sheltered))
   }
 
-  var whole = drafts.map(lines => with_lines_for_settings(tree, outlook, lines))
-  whole.remove(best_position(whole))
+  drafts
+}
+
+// Whether a draft has just the ending's required lines, and is as true to its text.
+spec fn can_end_with(tree: Tree, lines: [Line], ending: [Line]) -> Bool {
+  required_texts(lines) == required_texts(ending)
+    and (are_true_to_text(tree, lines) or not are_true_to_text(tree, ending))
 }
 
 fn best_position(drafts: [List<Line>]) -> Size {
@@ -101,7 +113,7 @@ fn broad_starts(drafts: [List<Line>]) -> List<List<Rule>> {
   starts.filter(start => not start.is_empty())
 }
 
-// Returns all but the second part, by planning what has to go between a start and the ending.
+// Returns all but the settings' lines, by planning what has to go between a start and the ending.
 fn draft(
   tree: Tree,
   outlook: Outlook,
@@ -115,10 +127,10 @@ fn draft(
   claim if are_true_to_text(tree, ending) { are_true_to_text(tree, result) }
 
   beginning = start.map(rule => Line.of_rule(tree, rule))
-  settled = own_fates(tree, ending)
+  settled = settled_by(tree, outlook, ending)
   so_far = own_fates(tree, beginning)
   now = List.filled_by(settled.size, id => settled[id] else so_far[id] else :kept)
-  may_open = around_settings(outlook, folders_to_open(tree, folders, settled, now))
+  may_open = folders_to_open(tree, outlook, folders, settled, now)
   unreached = goals(tree, settled, may_open).filter(id => not outlook.is_below_setting[id])
   middle = plan_lines(tree, unreached, now, style, sheltered)
 
@@ -131,13 +143,22 @@ fn corrections(tree: Tree, outlook: Outlook, earlier: [Line]) -> List<Line> {
   claim required_texts(result).is_empty() and are_true_to_text(tree, result)
 
   // What the earlier lines don't match will be set right by the first two parts.
-  given = own_fates(tree, earlier)
+  given = settled_by(tree, outlook, earlier)
   now = List.filled_by(given.size, id => given[id] else tree.entries[id].wanted)
   unsettled = List<Fate?>.filled(now.size, none)
   ids = goals(tree, unsettled, already_emptied(tree, now))
 
   // Nothing follows these lines to undo what they do to later files.
   plan_lines(tree, ids, now, :narrow_rules, outlook.open_folders(tree))
+}
+
+// Returns the fate that these lines give each entry itself. A folder that's left to the settings
+// counts as ignored already, so that it never counts toward a line that reaches outside it.
+fn settled_by(tree: Tree, outlook: Outlook, lines: [Line]) -> List<Fate?> {
+  own = own_fates(tree, lines)
+  List.filled_by(own.size, id => {
+    if outlook.is_left_to_settings(tree, id) { some(Fate.ignored) } else { own[id] }
+  })
 }
 
 fn plan_lines(
@@ -170,24 +191,20 @@ fn goals(tree: Tree, settled: [Fate?], may_open: [Bool]) -> List<EntryId> {
 }
 
 // Says for each entry whether, if it's a folder of ignored files, to plan for what's in it instead.
-fn folders_to_open(tree: Tree, folders: Folders, settled: [Fate?], now: [Fate]) -> List<Bool> {
+fn folders_to_open(
+  tree: Tree,
+  outlook: Outlook,
+  folders: Folders,
+  settled: [Fate?],
+  now: [Fate],
+) -> List<Bool> {
   if folders == :exclude { return already_emptied(tree, now) }
 
   can_be_emptied = covered_folders(tree, settled.map(fate => fate else :ignored))
   if folders == :ignore_contents { return can_be_emptied }
 
-  is_worth_it = has_better_names_inside(tree, settled)
+  is_worth_it = has_better_names_inside(tree, outlook, settled)
   List.filled_by(settled.size, id => can_be_emptied[id] and is_worth_it[id])
-}
-
-// A set folder with nothing to keep is a goal itself, since ignoring the files that it has today
-// isn't enough. One that only exists on the way down to it is opened, as nobody chose to ignore
-// that.
-fn around_settings(outlook: Outlook, may_open: [Bool]) -> List<Bool> {
-  List.filled_by(
-    may_open.size,
-    id => not outlook.is_reached(id) and (may_open[id] or not outlook.has_files[id]),
-  )
 }
 
 // Says for each entry whether it's a folder that isn't excluded, and has no need to be.

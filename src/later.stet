@@ -13,20 +13,61 @@ import ./patterns { Pattern, Rule, exact_rule }
 import ./spill { Spill, Spilled }
 import ./tree { EntryId, Fate, Tree, root }
 
-// Adds the settings' lines to a list that's right for the rest of the tree. They go just before the
-// required lines, which then still hold.
+// Adds the settings' lines to a list that's right for the rest of the tree.
 pub fn with_lines_for_settings(tree: Tree, outlook: Outlook, lines: [Line]) -> List<Line> {
   claim required_texts(result) == required_texts(lines)
   claim if are_true_to_text(tree, lines) { are_true_to_text(tree, result) }
 
-  if outlook.outermost_folders.is_empty() { return lines }
-
-  at = lines.find_where(line => line.rule is none) else lines.size
-  added = rules_between(tree, outlook, lines, at).map(rule => Line.of_rule(tree, rule))
-  lines[..at] + added + lines[at..]
+  with_additions(tree, lines, additions(tree, outlook, lines))
 }
 
-fn rules_between(tree: Tree, outlook: Outlook, lines: [Line], at: Size) -> List<Rule> {
+// Returns lists to compare some drafts by. A set folder can count against a draft whose lines it
+// has to undo, but never for one. So each gets at least the lines that it takes with just the
+// ending.
+pub fn at_full_price(
+  tree: Tree,
+  outlook: Outlook,
+  drafts: [List<Line>],
+  ending: [Line],
+) -> List<List<Line>> {
+  claim result.size == drafts.size
+
+  alone = additions(tree, outlook, ending)
+  drafts.map(lines => {
+    var added = additions(tree, outlook, lines)
+    for at, least in alone {
+      if added[at].cost() < least.cost() { added[at] = least }
+    }
+
+    with_additions(tree, lines, added)
+  })
+}
+
+// The rules for one outermost set folder. They go just before the required lines, which then still
+// hold, unless the folder can only be shut by overruling those.
+data Addition { before: List<Rule> = [], after: List<Rule> = [] }
+
+fn Addition.cost(self) -> Int { (@before + @after).sum(rule => line_cost(rule.fate)) }
+
+fn with_additions(tree: Tree, lines: [Line], added: [Addition]) -> List<Line> {
+  claim required_texts(result) == required_texts(lines)
+  claim if are_true_to_text(tree, lines) { are_true_to_text(tree, result) }
+
+  at = first_required(lines)
+  before = added.flat_map(addition => addition.before).map(rule => Line.of_rule(tree, rule))
+  after = added.flat_map(addition => addition.after).map(rule => Line.of_rule(tree, rule))
+  lines[..at] + before + lines[at..] + after
+}
+
+fn first_required(lines: [Line]) -> Size {
+  lines.find_where(line => line.rule is none) else lines.size
+}
+
+// Returns one for each outermost set folder.
+fn additions(tree: Tree, outlook: Outlook, lines: [Line]) -> List<Addition> {
+  if outlook.outermost_folders.is_empty() { return [] }
+
+  at = first_required(lines)
   var planner = Planner {
     tree,
     outlook,
@@ -36,14 +77,13 @@ fn rules_between(tree: Tree, outlook: Outlook, lines: [Line], at: Size) -> List<
   }
 
   verdicts = apply(tree, lines)
-  var rules = List<Rule>()
+  var found = List<Addition>()
   for top in outlook.outermost_folders {
-    if verdicts[tree.entries[top].parent].fate == :ignored { continue }
-    planner.choose_all(top)
-    rules.append(planner.rules(top))
+    is_shut = verdicts[tree.entries[top].parent].fate == :ignored
+    found.push(if is_shut { Addition {} } else { planner.addition_for(top) })
   }
 
-  rules
+  found
 }
 
 // A cost of none means that there's no way.
@@ -78,6 +118,18 @@ type Planner {
   now: List<Fate>,
   settled: List<Fate?>,
   choices: Map<EntryId, Choices> = Map(),
+}
+
+fn Planner.addition_for(edit self, top: EntryId) -> Addition {
+  @choose_all(top)
+
+  // Required exceptions may keep both the folder and one of its ignored files.
+  if @outlook.is_left_to_settings(@tree, top)
+      and @step_for(top, no_effect, no_effect).cost is none {
+    return Addition { after: [exact_rule(@tree, top, :ignored)] }
+  }
+
+  Addition { before: @rules(top) }
 }
 
 fn Planner.choose_all(edit self, top: EntryId) {

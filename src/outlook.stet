@@ -12,6 +12,8 @@ pub type Outlook {
   pub readonly outermost_folders: List<EntryId>,
   // These have an item for each entry.
   pub readonly has_files: List<Bool>,
+  // Whether it's a file that no setting reaches, or has one in it.
+  pub readonly has_unset_files: List<Bool>,
   settings: List<Fate?>,
   // Whether a setting reaches the entry's folder.
   pub readonly is_below_setting: List<Bool>,
@@ -38,8 +40,15 @@ pub fn Outlook.new(tree: Tree, set: Map<Str, Fate>, required: [Line]) -> Outlook
     .filled_by(settings.size, id => id)
     .filter(id => settings[id] is not none and not is_below_setting[id])
 
-  has_files = tree.has_files()
-  Outlook { outermost_folders, has_files, settings, is_below_setting, new_files, new_folders }
+  Outlook {
+    outermost_folders,
+    has_files: tree.has_files(),
+    has_unset_files: tree.holds_any(id => settings[id] is none),
+    settings,
+    is_below_setting,
+    new_files,
+    new_folders,
+  }
 }
 
 // Says for each folder whether the required lines exclude it, or one above it, and it doesn't come
@@ -63,6 +72,12 @@ fn barred_folders(tree: Tree, required: [Line]) -> List<Bool> {
 }
 
 pub fn Outlook.is_reached(self, id: EntryId) -> Bool { @settings[id] is not none }
+
+// Whether it's an outermost set folder with nothing to keep, or a folder that holds only those.
+// src/later.stet sees to these, whatever the other lines do, so no other line is chosen for them.
+pub fn Outlook.is_left_to_settings(self, tree: Tree, id: EntryId) -> Bool {
+  tree.entries[id].wanted == :ignored and not (@has_unset_files[id] or @is_below_setting[id])
+}
 
 // Returns the folders that a setting reaches and that can't be excluded, in order. A later file is
 // only ever promised to be kept if it's in or below one of them.

@@ -1,15 +1,14 @@
 // Removes the lines that an ignore file doesn't need.
 
-import ./lines { Line, apply, are_true_to_text, required_texts }
+import ./lines { Line, are_true_to_text, required_texts }
 import ./outlook { Outlook }
-import ./spill { Spill }
 import ./tree { EntryId, Tree, root }
 
 // The lines have to give every file its marked fate, and those that are returned still do. Required
 // lines and fences are never removed.
 //
-// Below a setting, the lines that go just before the required ones are still to come. They're taken
-// to give each entry there its wanted fate, unless a later line matches it.
+// The settings' lines are still to come. They're taken to give each entry below a setting its
+// wanted fate, unless a later line matches it, and to ignore the folders that are left to them.
 pub fn without_needless_lines(tree: Tree, outlook: Outlook, take lines: List<Line>) -> List<Line> {
   claim required_texts(result) == required_texts(old lines)
   claim if are_true_to_text(tree, old lines) { are_true_to_text(tree, result) }
@@ -34,9 +33,6 @@ type Trial {
   outlook: read Outlook,
   lines: [Line],
   first_required: Size,
-  spill: Spill,
-  // The outermost set folders that the lines exclude, so that they need no lines of their own.
-  shut: Set<EntryId>,
   // For each entry, the positions of the lines that match it.
   matching: List<List<Size>>,
   is_removed: List<Bool>,
@@ -57,18 +53,9 @@ fn Trial.new(tree: Tree, outlook: Outlook, lines: [Line]) -> Trial {
     outlook,
     lines,
     first_required: lines.find_where(line => line.rule is none) else lines.size,
-    spill: Spill.new(tree, outlook.has_files, lines),
-    shut: excluded(tree, lines, outlook.outermost_folders),
     matching,
     is_removed: List.filled(lines.size, false),
   }
-}
-
-fn excluded(tree: Tree, lines: [Line], folders: [EntryId]) -> Set<EntryId> {
-  if folders.is_empty() { return Set() }
-
-  verdicts = apply(tree, lines)
-  Set.of(folders.filter(id => verdicts[id].fate == :ignored))
 }
 
 // Tries leaving out each line, and returns whether any could go.
@@ -96,20 +83,14 @@ fn Trial.is_right(self, id: EntryId) -> Bool {
 
 // Whether the last line that matches the entry itself ignores it.
 fn Trial.is_ignored(self, id: EntryId) -> Bool {
+  if @outlook.is_left_to_settings(@tree, id) { return true }
+
   last: Size? = @matching[id].last_where(position => not @is_removed[position])
   if @outlook.is_below_setting[id] and not (last is some(at) and at >= @first_required) {
     return @tree.entries[id].wanted == :ignored
   }
 
   last is some(position) and @lines[position].fate == :ignored
-}
-
-// Whether a set folder that's no longer excluded would need lines for its later files.
-fn Trial.has_to_stay_shut(self, id: EntryId) -> Bool {
-  if not @shut.has(id) { return false }
-
-  spilled = @spill.into(id, position => not @is_removed[position])
-  not @outlook.is_met(id, @spill.directly_in(id, spilled), spilled.below())
 }
 
 fn Trial.is_in_excluded_folder(self, id: EntryId) -> Bool {
@@ -128,7 +109,7 @@ fn Trial.has_only_ignored_files(self, top: EntryId) -> Bool {
   while id < @tree.entries[top].end {
     if @is_ignored(id) {
       id = @tree.entries[id].end
-    } else if @tree.entries[id].is_folder and not @has_to_stay_shut(id) {
+    } else if @tree.entries[id].is_folder {
       id += 1
     } else {
       return false

@@ -2,12 +2,13 @@
 // that are better dealt with by what's in them. If `a` and `b` each hold just a folder named
 // `cache`, then `cache/` does the work of both `/a/` and `/b/`.
 
+import ./outlook { Outlook }
 import ./tree { EntryId, Fate, Tree, root }
 
 // Says for each entry whether it's a folder in which everything can be ignored by a name that saves
 // more than the folder's own. What later lines have settled as ignored needs no name.
-pub fn has_better_names_inside(tree: Tree, settled: [Fate?]) -> List<Bool> {
-  own = savings_by_entry(tree)
+pub fn has_better_names_inside(tree: Tree, outlook: Outlook, settled: [Fate?]) -> List<Bool> {
+  own = savings_by_entry(tree, outlook)
   var inside = tree.entries.map(entry => if entry.is_folder { Int.max_value() } else { 0 })
   for id in reverse root + 1..tree.entries.size {
     if settled[id] == :ignored { continue }
@@ -18,11 +19,18 @@ pub fn has_better_names_inside(tree: Tree, settled: [Fate?]) -> List<Bool> {
   List.filled_by(own.size, id => inside[id] > own[id])
 }
 
-// Returns the most that each entry's name or one of its extensions saves.
-fn savings_by_entry(tree: Tree) -> List<Int> {
+// Returns the most that each entry's name or one of its extensions saves. It saves nothing in a set
+// folder.
+fn savings_by_entry(tree: Tree, outlook: Outlook) -> List<Int> {
   outermost = outermost_ignored(tree)
   by_group = tree.names.groups.map(group => {
-    if group.pattern is :anything { 0 } else { saving(tree, group.members, outermost) }
+    if group.pattern is :anything { return 0 }
+
+    named = group.members.filter(id => {
+      outlook.has_unset_files[id] or tree.entries[id].wanted == :kept
+    })
+
+    saving(tree, named, outermost)
   })
 
   tree.names.lineages.map(lineage => {

@@ -111,20 +111,19 @@ pub fn Tree.keep_open(edit self, folders: [EntryId]) {
 }
 
 // Says for each entry whether it's a file with this mark, or has one in it at any depth.
-pub fn Tree.holds(self, mark: Fate) -> List<Bool> {
-  var holds = @entries.map(entry => not entry.is_folder and entry.wanted == mark)
+pub fn Tree.holds(self, mark: Fate) -> List<Bool> { @holds_any(id => @entries[id].wanted == mark) }
+
+// Says for each entry whether it's a file, or has one in it.
+pub fn Tree.has_files(self) -> List<Bool> { @holds_any(_ => true) }
+
+// Says for each entry whether it's a file that passes the test, or has one in it at any depth.
+pub fn Tree.holds_any(self, test: fn(EntryId) -> Bool) -> List<Bool> {
+  var holds = List.filled_by(@entries.size, id => not @entries[id].is_folder and test(id))
   for id in reverse root + 1..@entries.size {
     if holds[id] { holds[@entries[id].parent] = true }
   }
 
   holds
-}
-
-// Says for each entry whether it's a file, or has one in it.
-pub fn Tree.has_files(self) -> List<Bool> {
-  holds_kept = @holds(:kept)
-  holds_ignored = @holds(:ignored)
-  List.filled_by(@entries.size, id => holds_kept[id] or holds_ignored[id])
 }
 
 // Gives each folder its end and its wanted fate, from what it holds.

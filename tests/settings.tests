@@ -89,9 +89,23 @@ test "nor a name, nor the line of a folder above them" {
     == ["/p/cache/", "/q/cache/", "/var/tmp/", "*.key"]
 }
 
-test "folders that are set to ignore can share a name" {
-  expect lines_for("-a/tmp -b/tmp -c/tmp", "+a/1 +b/2 +c/3 +d/4", later: "-a/tmp/1 -c/tmp/2/3")
-    == ["tmp/"]
+test "folders that are set to ignore don't share a name, even to overrule a required exception" {
+  files = "+x/a/1 +x/b/2 +x/c/3 -x/a/tmp/1.md -x/b/tmp/2.md"
+  later = "-x/a/tmp/1 -x/b/tmp/2/3 +x/c/tmp/4"
+  expect lines_for("-x/a/tmp -x/b/tmp", files, later) == ["/x/a/tmp/", "/x/b/tmp/"]
+  expect lines_for("-x/a/tmp -x/b/tmp", files, later, ["!*/", "!*.md"])
+    == ["!*/", "!*.md", "/x/a/tmp/", "/x/b/tmp/"]
+}
+
+test "a wider line for other files may cover a set folder too" {
+  expect lines_for("-Downloads", "+a.txt -build/1 -dist/2", later: "-Downloads/x") == ["/*/"]
+  expect lines_for("-var/tmp", "+a.txt -var/log", later: "-var/tmp/x") == ["/var/"]
+}
+
+test "but it isn't preferred for doing that" {
+  files = "+a.c -a.o -x/1.o -y/2.o"
+  expect lines_for("-Downloads -Trash", files, later: "+Documents/new.txt")
+    == ["*.o", "/Downloads/", "/Trash/"]
 }
 
 test "a line that overrules a required exception has no wildcard where a setting reaches" {
