@@ -1,9 +1,9 @@
 // Checks that the lists are short, by marking a tree with a list that a person might have written.
 
-import ignorefile { build }
+import ignorefile { File, build }
 import random
 
-import ./samples { marked_by, pick, project_paths, sparse_paths }
+import ./samples { marked, marked_by, pick, project_paths, sparse_paths }
 
 const single_lines: List<Text> = [
   "*.o", "*.js", "*.min.js", ".env", "cache/", "/build/", "/src/*.c", "/src/*/", "/lib/**/*.png",
@@ -44,4 +44,19 @@ test "what up to three lines can say takes no more, however many folders they em
   var rng = random.new(each(0..10))
   files = marked_by(handwritten.join("\n"), sparse_paths(edit rng, 300))
   expect build(files).lines.size <= handwritten.size
+}
+
+// Reads a list as `marked` does, once for each number below `count` in place of the %.
+fn repeated(count: Size, list: Str) -> List<File> {
+  List.filled_by(count, n => marked(list.replace("%", "{n}"))).flat_map(files => files)
+}
+
+test "a shared name is used even if another choice has its extension" {
+  albums = repeated(each(2, 5, 1000), "+album%/IMG_%.jpg -album%/folder.jpg -scans/s%.jpg")
+  expect build(albums + marked("+scans/all.pdf")).text.lines() == ["folder.jpg", "/scans/*.jpg"]
+}
+
+test "so is a double extension" {
+  scripts = repeated(1000, "+p%/a%.js -p%/a%.min.js -dist/c%.js")
+  expect build(scripts + marked("+dist/index.html")).text.lines() == ["*.min.js", "/dist/*.js"]
 }
