@@ -60,3 +60,40 @@ test "so is a double extension" {
   scripts = repeated(1000, "+p%/a%.js -p%/a%.min.js -dist/c%.js")
   expect build(scripts + marked("+dist/index.html")).text.lines() == ["*.min.js", "/dist/*.js"]
 }
+
+// Returns albums that have names and double extensions in common, and two folders of scans, whose
+// names may be the same. Nearly all have one extension, and how many of each there are varies.
+fn photo_paths(edit rng: random.Rng) -> List<Text> {
+  top = pick(edit rng, ["", "photos/"])
+  var paths: List<Text> = ["notes.txt", "{top}scans/all.pdf", "{top}more/all.pdf"]
+  own_count = 1 + rng.below(3)
+  for album in 0..8 + rng.below(20) {
+    names = List.filled_by(own_count, n => "IMG_{album}_{n}.jpg")
+      + List.filled_by(1 + rng.below(3), n => "IMG_{album}_{n}.small.jpg")
+      + ["folder.jpg", "back.jpg", "icon.small.jpg", "list.txt"]
+    paths.append(names.map(name => "{top}album{album}/{name}"))
+  }
+
+  copy_name = pick(edit rng, ["s", "t"])
+  for n in 0..8 + rng.below(100) {
+    paths.push("{top}scans/s{n}.jpg")
+    paths.push("{top}more/{pick(edit rng, ["", "a/", "b/"])}{copy_name}{n}.jpg")
+  }
+
+  paths
+}
+
+const photo_choices: List<Text> = [
+  "folder.jpg", "back.jpg", "*.small.jpg", "icon.small.jpg", "**/scans/*.jpg", "**/more/**/*.jpg",
+]
+
+test "choices that share an extension take a line each, whether they ignore or keep" (
+  seed: u32,
+  is_keeping: Bool,
+) {
+  var rng = random.new(seed)
+  paths = photo_paths(edit rng)
+  choices = photo_choices.filter(_ => rng.chance(0.5))
+  handwritten = if is_keeping { ["*.jpg"] + choices.map(line => "!{line}") } else { choices }
+  expect build(marked_by(handwritten.join("\n"), paths)).lines.size <= handwritten.size
+}
