@@ -6,6 +6,7 @@
 // 5. Corrections, for the other entries whose marks contradict the required lines.
 // 6. The same for the set folders with nothing to keep, each of which is named by itself.
 
+import ./crossing { rules_for_shared_names }
 import ./later { at_full_price, with_lines_for_settings }
 import ./lines { Line, are_true_to_text, own_fates, required_texts }
 import ./outlook { Outlook }
@@ -24,7 +25,8 @@ type Folders =
   // It's excluded, unless names that it shares with other folders cover all that's in it.
   | by_shared_names
 
-// No one way of planning is best for every tree. On a tie, the earlier one wins.
+// No one way of planning is best for every tree. On a tie, the earlier one wins. The last is also
+// tried with the shared names taken apart.
 const approaches: List<(Folders, Style)> = [
   (:exclude, :any_rule),
   (:exclude, :names_first),
@@ -69,11 +71,48 @@ fn drafts_for(
     draft(tree, outlook, [], ending, folders, style, sheltered)
   })
 
+  plain_size = drafts[drafts.size - 1].size
+  drafts.append(with_shared_names(tree, outlook, ending, sheltered, plain_size))
   for start in broad_starts(drafts) {
     // The prover can find this by itself, but slowly.
     invariant every lines in drafts { can_end_with(tree, lines, ending) }
 
     drafts.push(draft(tree, outlook, start, ending, :exclude, :any_rule, sheltered))
+  }
+
+  drafts
+}
+
+// Returns drafts that take the shared names and double extensions apart from the rest, if they're
+// shorter than `plain_size`, which is the same approach's size without that. The rules that ignore
+// such names come first, and those that keep them come last, as exceptions to whatever is planned.
+fn with_shared_names(
+  tree: Tree,
+  outlook: Outlook,
+  ending: [Line],
+  sheltered: [EntryId],
+  plain_size: Size,
+) -> List<List<Line>> {
+  claim every lines in result { can_end_with(tree, lines, ending) }
+
+  (folders, style) = approaches[approaches.size - 1]
+  settled = settled_by(tree, outlook, ending)
+  ids = List<EntryId>.filled_by(settled.size, id => id).filter(id => {
+    id != root and settled[id] is none and not outlook.is_below_setting[id]
+  })
+
+  var drafts = List<List<Line>>()
+  for fate in Fate.all {
+    rules = rules_for_shared_names(tree, ids, fate, :any_rule, sheltered)
+    if rules.is_empty() or rules.size + ending.size >= plain_size { continue }
+
+    lines = if fate == :ignored {
+      draft(tree, outlook, rules, ending, folders, style, sheltered)
+    } else {
+      draft(tree, outlook, [], lines_of(tree, rules) + ending, folders, style, sheltered)
+    }
+
+    if lines.size < plain_size { drafts.push(lines) }
   }
 
   drafts
@@ -126,16 +165,13 @@ fn draft(
   claim required_texts(result) == required_texts(ending)
   claim if are_true_to_text(tree, ending) { are_true_to_text(tree, result) }
 
-  beginning = start.map(rule => Line.of_rule(tree, rule))
+  beginning = lines_of(tree, start)
   settled = settled_by(tree, outlook, ending)
   so_far = own_fates(tree, beginning)
   now = List.filled_by(settled.size, id => settled[id] else so_far[id] else :kept)
   may_open = folders_to_open(tree, outlook, folders, settled, now)
   unreached = goals(tree, settled, may_open).filter(id => not outlook.is_below_setting[id])
   middle = plan_lines(tree, unreached, now, style, sheltered)
-
-  // The prover can find this by itself, but slowly.
-  prove required_texts(beginning).is_empty()
   without_needless_lines(tree, outlook, beginning + middle + ending)
 }
 
@@ -149,7 +185,17 @@ fn corrections(tree: Tree, outlook: Outlook, earlier: [Line]) -> List<Line> {
   ids = goals(tree, unsettled, already_emptied(tree, now))
 
   // Nothing follows these lines to undo what they do to later files.
-  plan_lines(tree, ids, now, :narrow_rules, outlook.open_folders(tree))
+  sheltered = outlook.open_folders(tree)
+  plain = plan_lines(tree, ids, now, :narrow_rules, sheltered)
+  unmet = ids.filter(id => now[id] == :kept or tree.entries[id].wanted == :kept)
+  start = rules_for_shared_names(tree, unmet, :ignored, :narrow_rules, sheltered)
+  if start.is_empty() { return plain }
+
+  beginning = lines_of(tree, start)
+  so_far = own_fates(tree, beginning)
+  then = List.filled_by(now.size, id => so_far[id] else now[id])
+  shared = beginning + plan_lines(tree, ids, then, :narrow_rules, sheltered)
+  if shared.size < plain.size { shared } else { plain }
 }
 
 // Returns the fate that these lines give each entry itself. A folder that's left to the settings
@@ -170,7 +216,13 @@ fn plan_lines(
 ) -> List<Line> {
   claim required_texts(result).is_empty() and are_true_to_text(tree, result)
 
-  plan(tree, ids, now, style, sheltered).map(rule => Line.of_rule(tree, rule))
+  lines_of(tree, plan(tree, ids, now, style, sheltered))
+}
+
+fn lines_of(tree: Tree, rules: [Rule]) -> List<Line> {
+  claim required_texts(result).is_empty() and are_true_to_text(tree, result)
+
+  rules.map(rule => Line.of_rule(tree, rule))
 }
 
 // Returns the entries that need their wanted fate, leaving out those that later lines have settled.

@@ -56,7 +56,13 @@ test "a shared name is used even if another choice has its extension" {
   expect build(albums + marked("+scans/all.pdf")).text.lines() == ["folder.jpg", "/scans/*.jpg"]
 }
 
-test "so is a double extension" {
+test "it's used to overrule a required exception too" {
+  albums = repeated(20, "+p/album%/IMG_%.jpg -p/album%/folder.jpg -p/scans/s%.jpg")
+  expect build(albums + marked("+p/scans/all.pdf"), ["!*.jpg"]).text.lines()
+    == ["!*.jpg", "/p/**/folder.jpg", "/p/scans/*.jpg"]
+}
+
+test "a double extension is used beside a folder's line for its last one" {
   scripts = repeated(1000, "+p%/a%.js -p%/a%.min.js -dist/c%.js")
   expect build(scripts + marked("+dist/index.html")).text.lines() == ["*.min.js", "/dist/*.js"]
 }
