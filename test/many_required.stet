@@ -1,6 +1,6 @@
 // Checks that a long list of patterns that must stay doesn't take much longer than none.
 
-import ignorefile { File }
+import ignorefile { Fate, File }
 
 fn timed(files: [File], must_stay: [Str]) -> (Int, Duration) {
   start = Clock.monotonic()
@@ -36,14 +36,41 @@ const kinds: List<(Text, Text)> = [
   ("/albums/trip %/**/*.jpg", "albums/trip %/cover.jpg"),
 ]
 
+// Passes a tree's own list back, which has to leave it as it is.
+fn goes_back(name: Str, files: [File]) -> Bool {
+  saved = ignorefile.build(files) catch e { panic("a tree was refused: {e}") }
+  is_quick(name, files, saved.text.lines())
+}
+
+// Returns 33,000 frames for each of three passes, whose names take the place of the P.
+fn frames(path: Str) -> List<File> {
+  ["beauty", "depth", "normal"].flat_map(pass => List.filled_by(33_000, n => {
+    File { path: "{path.replace("P", pass)}.{n.zero_pad(5)}.exr", fate: by_turns(n) }
+  }))
+}
+
+fn by_turns(n: Int) -> Fate {
+  if n % 2 == 1 { :ignored } else { :kept }
+}
+
 fn main() -> u8 {
-  photos = numbered(100_000, "photos/IMG_%.jpg")
   var results = kinds.map(((pattern, path)) => {
     patterns = List.filled_by(20_000, n => pattern.replace("%", "{2 * n}"))
     is_quick(pattern, numbered(40_000, path), patterns)
   })
 
-  saved = ignorefile.build(photos).text
-  results.push(is_quick("a list that was saved earlier", photos, saved.lines()))
+  pages = List.filled_by(100_000, n => {
+    File { path: "app/[locale]/p{n / 10}/f{n / 10}-{n % 10}.js", fate: by_turns(n) }
+  })
+
+  results.append([
+    goes_back("a list that was saved earlier", numbered(100_000, "photos/IMG_%.jpg")),
+    goes_back("names that start with a bracket", numbered(100_000, "v/[HD] clip %.mkv")),
+    goes_back("a folder in brackets", pages),
+    goes_back("frames in folders of a folder", frames("render/P/P")),
+    goes_back("frames in folders", frames("P/P")),
+    goes_back("frames in one folder", frames("render/P")),
+  ])
+
   if results.all(is_ok => is_ok) { 0 } else { 1 }
 }
