@@ -1,6 +1,6 @@
 // Checks that a long list of patterns that must stay doesn't take much longer than none.
 
-import ignorefile { Fate, File }
+import ignorefile { Fate, File, Setting }
 
 fn timed(files: [File], must_stay: [Str]) -> (Int, Duration) {
   start = Clock.monotonic()
@@ -49,6 +49,22 @@ fn frames(path: Str) -> List<File> {
   }))
 }
 
+// Settings look at the required lines too, and the files that a list names may be gone by now.
+fn goes_back_later(name: Str, files: [File]) -> Bool {
+  top = [Setting { folder: "", later: :ignored }]
+  start = Clock.monotonic()
+  saved = ignorefile.build_with_settings(files, top, with_comments: true) catch e { panic("{e}") }
+  middle = Clock.monotonic()
+  for tree in [copy files, files.filter(file => file.fate == :ignored)] {
+    again = ignorefile.build_with_settings(tree, top, saved.text.lines()) catch e { panic("{e}") }
+    if again.text != saved.text { return false }
+  }
+
+  time = (Clock.monotonic() - middle) / 2
+  Console.print("{name}: {saved.lines.size} lines in {time}, or {middle - start} to build")
+  time < (middle - start) * 10 + 3s
+}
+
 fn by_turns(n: Int) -> Fate {
   if n % 2 == 1 { :ignored } else { :kept }
 }
@@ -70,6 +86,9 @@ fn main() -> u8 {
     goes_back("frames in folders of a folder", frames("render/P/P")),
     goes_back("frames in folders", frames("P/P")),
     goes_back("frames in one folder", frames("render/P")),
+    goes_back("names that look like a class", numbered(100_000, "v/% [:space:]")),
+    goes_back("names that start with a line ending", numbered(100_000, "v/\r\n%")),
+    goes_back_later("a folder in brackets, with a setting", pages),
   ])
 
   if results.all(is_ok => is_ok) { 0 } else { 1 }
