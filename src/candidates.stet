@@ -1,30 +1,25 @@
-// Narrows down the entries that a pattern can match, by the plain text that it starts with. A saved
-// list may have a line for each of many thousands of files, so trying each on all takes minutes.
+// Narrows down the entries that a pattern can match, by the plain text that it starts with. A list
+// may have a line for each of many thousands of files, so trying each on all takes minutes.
 
+import ./escaping { plain_start }
 import ./tree { EntryId, Tree, root }
 
-// The characters that don't just stand for themselves in a pattern.
-pub const special = ascii_set(`*?[\`)
-
 // What the path and the name of an entry start with, if a pattern matches it.
-pub data Start { path: Str, name: Str }
+pub data Start { path: Text, name: Text }
 
 pub fn Start.of(line: Str) -> Start {
   pattern = bare_pattern(line)
-  (folders, some(name)) = pattern.cut_last('/')
-    else return Start { path: "", name: plain_start(pattern) }
+  (_, some(name)) = pattern.cut_last('/')
+    else return Start { path: "", name: plain_start(pattern).0 }
 
   // After a bracket, the last slash may be part of a set.
-  Start {
-    path: plain_start(pattern.trim_prefix("/")),
-    name: if folders.has('[') { "" } else { plain_start(name) },
-  }
+  (path, rest) = plain_start(pattern.trim_prefix("/"))
+  has_set = rest.cut_last('/') is (folders, some(_)) and folders.has('[')
+  Start { path, name: if has_set { "" } else { plain_start(name).0 } }
 }
 
 // Leaves out the mark of an exception, the mark of a line for folders, and trailing spaces.
 pub fn bare_pattern(line: Str) -> Str { line.trim_prefix("!").trim_end_chars(" ").trim_suffix("/") }
-
-fn plain_start(pattern: Str) -> Str { pattern[..pattern.bytes.find_in(special) else pattern.size] }
 
 // All the entries but the top folder, sorted in two ways.
 pub type Index { tree: read Tree, by_path: List<EntryId>, by_name: List<EntryId> }

@@ -8,6 +8,8 @@ import glob
 import ./candidates { Index, Start, bare_pattern }
 import ./escaping { unescape }
 import ./lines { Line }
+import ./patterns { Pattern }
+import ./recognizing { Recognizer }
 import ./tree { EntryId, Fate, Tree, root }
 
 // What the lines do to one folder's new files, or to its new folders.
@@ -35,11 +37,18 @@ pub fn coverage(tree: Tree, required: [Line], is_folder: Bool) -> List<Coverage>
   if relevant.is_empty() { return found }
 
   index = Index.new(tree)
+  recognizer = Recognizer.new(tree)
   taken = taken_paths(tree, is_folder)
   var last = List<Size>.filled(tree.entries.size, 0)
   for place, lines in relevant.group_by(parts => parts.place) {
     for_every_name = lines.last_where(parts => parts.is_for_every_name())
-    for folder in folders_in_place(tree, index, place) {
+    folders = match recognizer.read(place) {
+      :rule(rule) => folders_for(tree, rule.pattern)
+      :matches_nothing => []
+      :other_kind => folders_in_place(tree, index, place)
+    }
+
+    for folder in folders {
       if for_every_name is not none {
         found[folder].is_whole = true
         if is_any_depth(place) { found[folder].is_whole_below = true }
@@ -114,6 +123,13 @@ fn taken_paths(tree: Tree, is_folder: Bool) -> Set<Str> {
   }
 
   taken
+}
+
+// Returns the folders that the pattern is for names in.
+fn folders_for(tree: Tree, pattern: Pattern) -> List<EntryId> {
+  top = pattern.folder
+  count = if pattern.is_any_depth { tree.entries[top].end - top } else { 1 }
+  List<EntryId>.filled_by(count, at => top + at).filter(id => tree.entries[id].is_folder)
 }
 
 fn folders_in_place(tree: Tree, index: Index, place: Str) -> List<EntryId> {

@@ -30,16 +30,23 @@ fn escape_byte(byte: u8) -> List<u8> {
 
 // Returns the one name or path that a pattern matches, or none if it has a wildcard.
 pub fn unescape(pattern: Str) -> Text? {
+  (plain, rest) = plain_start(pattern)
+  if rest.is_empty() { plain } else { none }
+}
+
+// Returns the text that a pattern matches before its first wildcard, and the pattern from there on.
+// A backslash at the very end counts as a wildcard.
+pub fn plain_start(pattern: Str) -> (Text, Str) {
   var name = List<u8>(), rest = pattern.bytes
   while rest.first() is some(first) {
     (byte, size): (u8, Size) = if first == '\\' {
-      (try rest.get(1), 2)
+      (rest.get(1) else break, 2)
     } else if rest.starts_with(line_feed_set) {
       ('\n', line_feed_set.size)
     } else if rest.starts_with(carriage_return_set) {
       ('\r', carriage_return_set.size)
     } else if first is '*' | '?' | '[' {
-      return none
+      break
     } else {
       (first, 1)
     }
@@ -48,7 +55,8 @@ pub fn unescape(pattern: Str) -> Text? {
     rest = rest[size..]
   }
 
-  name.into_text()
+  plain = name.into_text() else panic("only ASCII bytes were left out")
+  (plain, pattern[pattern.size - rest.size..])
 }
 
 // Escapes the characters that only mean something at the start or the end of a line.

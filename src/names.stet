@@ -71,6 +71,9 @@ pub fn Names.new(names: [Str]) -> Names {
   Names { groups, lineages }
 }
 
+// Whether the names that end this way make a group, if there are any.
+pub fn is_extension(ending: Str) -> Bool { patterns_for(ending).has(:extension(ending)) }
+
 // ".env" counts as having an extension, since `*.env` matches it.
 fn patterns_for(name: Str) -> [NamePattern; 4] {
   claim every pattern in result { is_offered(pattern) and pattern.fits(name) }

@@ -2,10 +2,15 @@
 
 import glob
 
-import ./candidates { Index, Start, bare_pattern, special }
+import ./candidates { Index, Start, bare_pattern }
 import ./escaping { byte_order_mark, is_whole_line }
 import ./lines { Line, are_true_to_text, required_texts }
+import ./patterns { Rule }
+import ./recognizing { Recognizer }
 import ./tree { EntryId, Tree, root }
+
+// The characters that don't just stand for themselves in a pattern.
+const special = ascii_set(`*?[\`)
 
 // Why a pattern can't stay. Each case holds the pattern.
 pub type BadPattern = not_one_line(Text) | ambiguous_stars(Text) | ambiguous_space(Text)
@@ -37,21 +42,35 @@ pub fn required_lines(tree: Tree, patterns: [Str]) -> List<Line> fails BadPatter
     required_texts(result) == patterns and are_true_to_text(tree, result)
   }
 
+  if patterns.is_empty() { return [] }
+
+  has_odd_space = tree.entries.any(entry => entry.name.has('\u{b}') or entry.name.has('\u{c}'))
   for pattern in patterns {
     if not is_one_line(pattern) { fail BadPattern.not_one_line(pattern) }
     if has_ambiguous_stars(pattern) { fail BadPattern.ambiguous_stars(pattern) }
-    if has_ambiguous_space(pattern, tree) { fail BadPattern.ambiguous_space(pattern) }
+    if has_odd_space and has_ambiguous_space(pattern) { fail BadPattern.ambiguous_space(pattern) }
   }
 
   var lines = patterns.map(text => {
     Line { text, fate: if text.starts_with("!") { :kept } else { :ignored }, matches: [] }
   })
 
-  if patterns.is_empty() { return lines }
+  recognizer = Recognizer.new(tree)
+  var seen = Set<Rule>(), others = List<Size>()
+  for at, pattern in reverse patterns {
+    invariant every line in lines {
+      every id in line.matches { id != root }
+    }
+
+    match recognizer.read(pattern) {
+      :rule(rule) => if seen.add(rule) { lines[at].matches = rule.matches(tree) }
+      :matches_nothing => {}
+      :other_kind => others.push(at)
+    }
+  }
 
   index = Index.new(tree)
-  all_positions = List<Size>.filled_by(patterns.size, at => at)
-  for start, positions in all_positions.group_by(at => Start.of(patterns[at])) {
+  for start, positions in others.reversed().group_by(at => Start.of(patterns[at])) {
     invariant every line in lines {
       every id in line.matches { id != root }
     }
@@ -123,10 +142,8 @@ fn has_ambiguous_stars(line: Str) -> Bool {
 
 // By git's manual, `[:space:]` has the vertical tab and the form feed. Git 2.39 leaves them out,
 // which only matters if a name has one.
-fn has_ambiguous_space(line: Str, tree: Tree) -> Bool {
-  not line.starts_with("#")
-    and line.contains("[:space:]")
-    and tree.entries.any(entry => entry.name.has('\u{b}') or entry.name.has('\u{c}'))
+fn has_ambiguous_space(line: Str) -> Bool {
+  not line.starts_with("#") and line.contains("[:space:]")
 }
 
 // Returns the entries that any of the patterns match, and then the others.

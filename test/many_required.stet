@@ -30,6 +30,7 @@ const kinds: List<(Text, Text)> = [
   ("**/IMG_%.jpg", "photos/IMG_%.jpg"),
   ("/photos/**/IMG_%.jpg", "photos/2026/IMG_%.jpg"),
   ("photos/IMG_%.*", "photos/IMG_%.jpg"),
+  (`/photos/\[1] IMG_%.*`, "photos/[1] IMG_%.jpg"),
   (`/photos/IMG_% \[1].jpg`, "photos/IMG_% [1].jpg"),
   ("/albums/trip %/", "albums/trip %/cover.jpg"),
   ("/albums/trip %/cover.jpg", "albums/trip %/cover.jpg"),
@@ -79,6 +80,8 @@ fn main() -> u8 {
     File { path: "app/[locale]/p{n / 10}/f{n / 10}-{n % 10}.js", fate: by_turns(n) }
   })
 
+  nested =
+    List.filled_by(6000, n => File { path: "{"a/".repeat(n / 3)}{n % 3}.o", fate: by_turns(n / 3) })
   results.append([
     goes_back("a list that was saved earlier", numbered(100_000, "photos/IMG_%.jpg")),
     goes_back("names that start with a bracket", numbered(100_000, "v/[HD] clip %.mkv")),
@@ -88,6 +91,7 @@ fn main() -> u8 {
     goes_back("frames in one folder", frames("render/P")),
     goes_back("names that look like a class", numbered(100_000, "v/% [:space:]")),
     goes_back("names that start with a line ending", numbered(100_000, "v/\r\n%")),
+    goes_back("a line for each of 2,000 nested folders", nested),
     goes_back_later("a folder in brackets, with a setting", pages),
   ])
 
