@@ -1,9 +1,10 @@
-// Builds ignore files for large trees with 1,000 settings, which has to take seconds and not
+// Builds ignore files for large trees with thousands of settings, which has to take seconds and not
 // minutes.
 
 import ignorefile { Fate, File, Setting }
 import random
 
+import ../tests/model
 import ../tests/samples { marked_by, places_in, project_paths }
 
 fn is_within(
@@ -21,6 +22,37 @@ fn is_within(
   time = Clock.monotonic() - start
   Console.print("{name}: {built.lines.size} lines in {time}")
   built.lines.size <= max_lines and time < 60s
+}
+
+// Returns three folders with the same 33,000 names, of which every other one is ignored.
+fn copies() -> List<File> {
+  ["a", "b", "c"].flat_map(folder => List.filled_by(33_000, n => {
+    File { path: "{folder}/IMG_{n}.jpg", fate: if n % 2 == 1 { :ignored } else { :kept } }
+  }))
+}
+
+// The limit is loose for the sake of busy machines, but going through the copies' lines for each
+// setting takes far longer still.
+fn is_quick(name: Str, files: [File], settings: [Setting], max_lines: Int) -> Bool {
+  start = Clock.monotonic()
+  _ = ignorefile.build(files) catch e { panic("{name} was refused: {e}") }
+  middle = Clock.monotonic()
+  built = ignorefile.build_with_settings(files, settings) catch e {
+    panic("{name} was refused: {e}")
+  }
+
+  time = Clock.monotonic() - middle
+  Console.print("{name}: {built.lines.size} lines in {time}, or {middle - start} with no settings")
+  later = File { path: "{settings[7].folder}/IMG_1.jpg", fate: settings[7].later }
+  built.lines.size <= max_lines
+    and model.decisions(built.text, [later])[0].fate == later.fate
+    and time < (middle - start) * 10 + 3s
+}
+
+fn is_quick_beside_copies() -> Bool {
+  small = List.filled_by(10_000, n => File { path: "u{n}/a.txt", fate: :kept })
+  settings = List.filled_by(10_000, n => Setting { folder: "u{n}", later: :kept })
+  is_quick("10,000 settings beside copies", copies() + small, settings, 26_500)
 }
 
 fn any_fate(edit rng: random.Rng) -> Fate {
@@ -59,6 +91,7 @@ fn main() -> u8 {
     is_within(52_000, "a folder for each file", sparse, some_sparse),
     is_within(72_000, "20,000 required exceptions", sparse, some_sparse, exceptions),
     is_within(2000, "2,000 nested folders", deep, nested),
+    is_quick_beside_copies(),
   ]
 
   if results.all(is_ok => is_ok) { 0 } else { 1 }
