@@ -5,7 +5,7 @@ import ignorefile { Fate, File, Setting }
 import random
 
 import ../tests/model
-import ../tests/samples { marked_by, places_in, project_paths }
+import ../tests/samples { marked, marked_by, places_in, project_paths }
 
 fn is_within(
   max_lines: Int,
@@ -55,6 +55,29 @@ fn is_quick_beside_copies() -> Bool {
   is_quick("10,000 settings beside copies", copies() + small, settings, 26_500)
 }
 
+// What may be beside each of 4,000 set folders, with its number in place of the %: nothing, files
+// for a line at any depth, and files for an exception that undoes the copies' lines there.
+const neighbors: List<Text> = [
+  "+u%/a.txt",
+  "+u%/a.c +u%/x/a.c -u%/1.o% -u%/x/2.o%",
+  "+u%/IMG_%1.jpg +u%/IMG_%3.jpg +u%/x/IMG_%5.jpg",
+]
+
+// However the lines above them differ, a setting must only cost about as much as its own folder.
+fn is_quick_wherever_set() -> Bool {
+  var results = List<Bool>()
+  for list in neighbors {
+    files =
+      copies() + List.filled_by(4000, n => marked(list.replace("%", "{n}"))).flat_map(own => own)
+    for later in Fate.all {
+      settings = List.filled_by(4000, n => Setting { folder: "u{n}/set", later })
+      results.push(is_quick("{later.name} beside {list}", files, settings, 16_500 + 3 * 4000))
+    }
+  }
+
+  results.all(is_ok => is_ok)
+}
+
 fn any_fate(edit rng: random.Rng) -> Fate {
   if rng.chance(0.5) { :ignored } else { :kept }
 }
@@ -92,6 +115,7 @@ fn main() -> u8 {
     is_within(72_000, "20,000 required exceptions", sparse, some_sparse, exceptions),
     is_within(2000, "2,000 nested folders", deep, nested),
     is_quick_beside_copies(),
+    is_quick_wherever_set(),
   ]
 
   if results.all(is_ok => is_ok) { 0 } else { 1 }
