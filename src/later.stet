@@ -133,7 +133,7 @@ fn Planner.addition_for(edit self, top: EntryId) -> Addition {
 }
 
 fn Planner.choose_all(edit self, top: EntryId) {
-  spilled = @spill.into(top, _ => true)
+  spilled = @spill.into(top)
   for id in reverse top..@tree.entries[top].end {
     if @tree.entries[id].is_folder { @choices[id] = @choose_for(id, spilled) }
   }

@@ -1,5 +1,5 @@
 // Works out what lines for any depth, such as `*.log`, do to later files in a set folder below
-// them.
+// them. There may be many thousands of both, so a folder doesn't go through all the lines above it.
 
 import ./effects { Effect }
 import ./lines { Line }
@@ -7,62 +7,102 @@ import ./names { GroupId, all_names }
 import ./patterns { Pattern, Rule }
 import ./tree { EntryId, Fate, Tree, root }
 
-pub type Spill {
-  tree: read Tree,
-  has_files: [Bool],
-  // The rules for any depth that come before the required lines, with their positions.
-  by_folder: Map<EntryId, List<(Size, Rule)>>,
-}
+// The rules for any depth that come before the required lines.
+pub type Spill { tree: read Tree, has_files: [Bool], for_files: Rules, for_folders: Rules }
 
 pub fn Spill.new(tree: Tree, has_files: [Bool], lines: [Line]) -> Spill {
   from tree, has_files
 
-  var by_folder = Map<EntryId, List<(Size, Rule)>>()
-  for position, line in lines {
-    rule = line.rule else break
-    if rule.pattern.is_any_depth {
-      by_folder.get_or_insert(rule.pattern.folder, []).push((position, rule))
+  early = lines[..lines.find_where(line => line.rule is none) else lines.size]
+  rules = early.filter_map(line => line.rule).filter(rule => rule.pattern.is_any_depth)
+  Spill {
+    tree,
+    has_files,
+    for_files: Rules.new(tree, rules.filter(rule => not rule.is_for_folders)),
+    for_folders: Rules.new(tree, rules),
+  }
+}
+
+// Some rules for any depth, by their folders and groups of names.
+type Rules {
+  folders: Set<EntryId> = Set(),
+  // The position and the fate of the last rule for just that group.
+  last: Map<(EntryId, GroupId), (Size, Fate)> = Map(),
+  // The next narrower groups that have a rule with that fate, or have one inside them. Each has the
+  // last such rule's position, and the latest comes first.
+  narrower: Map<(EntryId, GroupId, Fate), Map<GroupId, Size>> = Map(),
+}
+
+fn Rules.new(tree: Tree, rules: [Rule]) -> Rules {
+  var found = Rules {}
+  for position, rule in reverse rules {
+    Pattern { folder, group, .. } = rule.pattern
+    found.folders.add(folder)
+    _ = found.last.get_or_insert((folder, group), (position, rule.fate))
+    lineage = tree.names.enclosing_groups(group)
+    for level in 1..lineage.size {
+      edit inside = found.narrower.get_or_insert((folder, lineage[level - 1], rule.fate), Map())
+      _ = inside.get_or_insert(lineage[level], position)
     }
   }
 
-  Spill { tree, has_files, by_folder }
+  found
 }
 
 // What some lines do to new files, and to new folders.
 pub type Spilled { files: Spread, folders: Spread }
 
-// Every name gets the usual fate, except for some of those in these groups.
+// Every name gets the usual fate, except for some of those in the unusual groups. Once there are
+// more of those than any folder here has names, the rest make no difference and are left out.
 data Spread { usual: Fate, unusual: List<GroupId> }
 
 // Returns what the lines from further up do in this folder.
-pub fn Spill.into(self, folder: EntryId, is_in_use: fn(Size) -> Bool) -> Spilled {
-  var above = List<(Size, Rule)>(), id = folder
-  while id != root {
-    id = @tree.entries[id].parent
-    if @by_folder.get(id) is some(rules) { above.extend(rules) }
-  }
-
-  above.retain(((position, _)) => is_in_use(position))
-  above.sort_by_int(((position, _)) => position)
-  rules = above.map(((_, rule)) => rule)
-  Spilled {
-    files: spread(@tree, rules.filter(rule => not rule.is_for_folders)),
-    folders: spread(@tree, rules),
-  }
+pub fn Spill.into(self, folder: EntryId) -> Spilled {
+  Spilled { files: @for_files.spread(@tree, folder), folders: @for_folders.spread(@tree, folder) }
 }
 
-fn spread(tree: Tree, rules: [Rule]) -> Spread {
-  last_for_all = rules.find_last_where(rule => rule.pattern.group == all_names)
-  usual = if last_for_all is some(at) { rules[at].fate } else { Fate.kept }
-  var decided = Set<GroupId>(), unusual = List<GroupId>()
-  for rule in reverse rules[last_for_all else 0..] {
-    group = rule.pattern.group
-    is_undone = tree.names.enclosing_groups(group).any(wider => decided.has(wider))
-    if rule.fate != usual and not is_undone { unusual.push(group) }
-    decided.add(group)
+fn Rules.spread(self, tree: Tree, folder: EntryId) -> Spread {
+  var above = List<EntryId>(), id = folder
+  while id != root {
+    id = tree.entries[id].parent
+    if @folders.has(id) { above.push(id) }
   }
 
-  Spread { usual, unusual }
+  usual = if @last_for(all_names, above) is some((_, fate)) { fate } else { Fate.kept }
+  var search = Search { rules: self, above, usual, limit: tree.entries[folder].end - folder }
+  search.visit(all_names, 0)
+  Spread { usual, unusual: take search.unusual }
+}
+
+fn Rules.last_for(self, group: GroupId, folders: [EntryId]) -> (Size, Fate)? {
+  folders.filter_map(folder => @last.get((folder, group))).max_by(((position, _)) => position)
+}
+
+// Looks for up to `limit` unusual groups, among the rules of the folders `above`.
+type Search {
+  rules: read Rules,
+  above: [EntryId],
+  usual: Fate,
+  limit: Size,
+  seen: Set<GroupId> = Set(),
+  unusual: List<GroupId> = [],
+}
+
+// A rule for a wider group has undone those before the position `undone`.
+fn Search.visit(edit self, group: GroupId, undone: Size) {
+  var start = undone
+  if @rules.last_for(group, @above) is some((position, fate)) and position >= undone {
+    start = position
+    if fate != @usual { @unusual.push(group) }
+  }
+
+  other: Fate = if @usual == :kept { :ignored } else { :kept }
+  for folder in @above {
+    for inner, position in @rules.narrower.get((folder, group, other)) else continue {
+      if position < start or @unusual.size >= @limit { break }
+      if @seen.add(inner) { @visit(inner, start) }
+    }
+  }
 }
 
 // Returns the fate of all that's in a new folder. None means that it depends on the name.
