@@ -76,6 +76,11 @@ test "a line feed in an example doesn't start a pattern" {
   expect built.decisions == model.decisions(built.text, files)
 }
 
+test "nor does a carriage return, for a tool that ends lines there" {
+  files = marked("+a.c -out/1") + [File { path: "out/0\r*.c", fate: :ignored }]
+  expect build(files, with_comments: true).text == `# 2 files, such as out/0\r*.c` + "\n/out/\n"
+}
+
 test "a saved list's comments stay as they are, like any required line" {
   saved = lines_for("+a.c -out/1 -out/2")
   expect lines_for("+a.c -out/0 -out/1 -out/2", saved) == saved
