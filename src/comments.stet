@@ -36,10 +36,11 @@ fn on_one_line(path: Str) -> Text {
 
 pub spec fn file_count(paths: [Text]) -> Int { SpecSet.of(paths).size() }
 
-// Whether the text says how many different paths there are, and names the first by its bytes.
+// Whether the text says how many different paths there are, and names the first by its bytes. It
+// has to be one line to any tool, including those that end a line at a carriage return.
 pub spec fn is_comment_for(text: [u8], paths: [Text]) -> Bool {
   start = "# ".bytes + signed_decimal(file_count(paths)) + " files, such as "
-  file_count(paths) >= 2 and any example in paths {
+  file_count(paths) >= 2 and not (text.has('\n') or text.has('\r')) and any example in paths {
     text == start + as_shown(example)
       and every other in paths { not other.bytes.less(example.bytes) }
   }
