@@ -1,13 +1,12 @@
 # Notes
 
 ## Open questions about the spec
-- How should a comment's example show a line ending? Written as it is, a line feed would make the
-  rest of the name a pattern, against rules 1 and 4, and git would drop a carriage return at the end
-  of the path. So those two are written as `\n` and `\r`, and all else stays as it is. A name that
-  really has a backslash and that letter looks the same.
 - May set folders that stay open share an exception? A set folder is never to count toward a line
   that reaches outside it, which I took to mean a line that ignores. So after a `/*` for other files,
   they may still share `!/*/`. An exception for each would shut out every new folder.
+- Should a pattern avoid a raw carriage return, as a comment does? One that names a file with it has
+  `[`, the character itself and `]`. Git reads that correctly. A tool that ends lines there doesn't
+  match that file, and reads a stray pattern that starts with `]`.
 
 The owner has decided these:
 - The output is one gitignore file for the top of the tree, matched with case.
@@ -42,7 +41,7 @@ The owner has decided these:
 11. A setting never changes the fate of a file that's in the tree, and one that only repeats what
     the settings above it give adds no line.
 12. Each comment that the package adds gives the true count for the line below it, and an example
-    that this line really decides.
+    that this line really decides. It has no line feed or carriage return in it.
 13. If I don't ask for comments, none is added. If I do, I get the same patterns in the same order.
 14. If every file that I ignore is under a setting, a later file that no setting reaches is ignored
     only if my required patterns would ignore it.

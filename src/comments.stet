@@ -23,15 +23,14 @@ pub fn comment_for(paths: [Text]) -> Text? {
   comment
 }
 
-// A line feed would end the comment, and make the rest of the name a pattern. Git would drop a
-// carriage return at the end, and the comment would then name another file.
+// A line feed would end the comment, and make the rest of the name a pattern. So would a carriage
+// return, for some tools.
 fn on_one_line(path: Str) -> Text {
   claim result == as_shown(path)
-  claim not (result.has('\n') or result.ends_with("\r"))
+  claim not (result.has('\n') or result.has('\r'))
   claim if not path.has(0) { not result.has(0) }
 
-  unbroken = path.replace("\n", `\n`)
-  if unbroken.strip_suffix("\r") is some(rest) { rest + `\r` } else { unbroken }
+  path.replace("\n", `\n`).replace("\r", `\r`)
 }
 
 pub spec fn file_count(paths: [Text]) -> Int { SpecSet.of(paths).size() }
@@ -46,7 +45,4 @@ pub spec fn is_comment_for(text: [u8], paths: [Text]) -> Bool {
   }
 }
 
-spec fn as_shown(path: [u8]) -> [u8] {
-  shown = path.replace("\n", `\n`)
-  if shown.ends_with("\r") { shown[..shown.size - 1] + `\r` } else { shown }
-}
+spec fn as_shown(path: [u8]) -> [u8] { path.replace("\n", `\n`).replace("\r", `\r`) }

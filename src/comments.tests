@@ -19,11 +19,12 @@ test "the example is the first path by its bytes" {
 }
 
 test "the example takes no backslashes" {
-  path = each("[1].log", "*", "a?", `a\`, "#a", "!a", "a ", "a\rb")
+  path = each("[1].log", "*", "a?", `a\`, "#a", "!a", "a ")
   expect comment_for([path, "z"]) == "# 2 files, such as {path}"
 }
 
 test "a line ending in the example is spelled out, after the example is chosen" {
   expect comment_for(["a\n*\n", "a0"]) == `# 2 files, such as a\n*\n`
   expect comment_for(["Icon\r", "Icon0"]) == `# 2 files, such as Icon\r`
+  expect comment_for(["\ra\r\n\rb", "a"]) == `# 2 files, such as \ra\r\n\rb`
 }

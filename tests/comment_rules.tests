@@ -14,8 +14,8 @@ fn expected_text(plain: IgnoreFile, files: [File]) -> Text {
     decided = decisions.filter(decision => decision.line_number == line.number)
     paths = decided.map(decision => decision.path).sorted()
     if paths.size >= 2 and not line.is_required {
-      example = paths[0].replace("\n", `\n`)
-      text.add("# {paths.size} files, such as {example}\n".replace("\r\n", "\\r\n"))
+      example = paths[0].replace("\r", `\r`).replace("\n", `\n`)
+      text.add("# {paths.size} files, such as {example}\n")
     }
 
     text.add("{line.text}\n")
