@@ -89,6 +89,7 @@ type Search {
 }
 
 // A rule for a wider group has undone those before the position `undone`.
+// allow(may-not-terminate): each call is for a narrower group, and a name is in at most four.
 fn Search.visit(edit self, group: GroupId, undone: Size) {
   var start = undone
   if @rules.last_for(group, @above) is some((position, fate)) and position >= undone {
