@@ -42,7 +42,13 @@ pub fn choose_lines(tree: Tree, outlook: Outlook, required: [Line]) -> List<Line
   ending = reopened + corrections(tree, outlook, reopened)
   var drafts = List<List<Line>>()
   for sheltered in ways_to_shelter(tree, outlook) {
-    for lines in take drafts_for(tree, outlook, ending, sheltered) { drafts.push_unique(lines) }
+    invariant every lines in drafts { can_end_with(tree, lines, ending) }
+
+    for found in take drafts_for(tree, outlook, ending, sheltered) {
+      invariant every lines in drafts { can_end_with(tree, lines, ending) }
+
+      drafts.push_unique(found)
+    }
   }
 
   best = drafts.remove(best_position(at_full_price(tree, outlook, drafts, ending)))
