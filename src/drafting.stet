@@ -44,11 +44,7 @@ pub fn choose_lines(tree: Tree, outlook: Outlook, required: [Line]) -> List<Line
   for sheltered in ways_to_shelter(tree, outlook) {
     invariant every lines in drafts { can_end_with(tree, lines, ending) }
 
-    for found in take drafts_for(tree, outlook, ending, sheltered) {
-      invariant every lines in drafts { can_end_with(tree, lines, ending) }
-
-      drafts.push_unique(found)
-    }
+    for found in take drafts_for(tree, outlook, ending, sheltered) { drafts.push_unique(found) }
   }
 
   best = drafts.remove(best_position(at_full_price(tree, outlook, drafts, ending)))

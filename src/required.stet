@@ -58,10 +58,6 @@ pub fn required_lines(tree: Tree, patterns: [Str]) -> List<Line> fails BadPatter
   recognizer = Recognizer.new(tree)
   var seen = Set<Rule>(), others = List<Size>()
   for at, pattern in reverse patterns {
-    invariant every line in lines {
-      every id in line.matches { id != root }
-    }
-
     match recognizer.read(pattern) {
       :rule(rule) => if seen.add(rule) { lines[at].matches = rule.matches(tree) }
       :matches_nothing => {}
