@@ -2,8 +2,8 @@
 
 ## Open questions about the spec
 - May set folders that stay open share an exception? A set folder is never to count toward a line
-  that reaches outside it, which I took to mean a line that ignores. So after a `/*` for other files,
-  they may still share `!/*/`. An exception for each would shut out every new folder.
+  that reaches outside it, which I took to mean a line that ignores. So after a `/*` for other
+  files, they may still share `!/*/`. An exception for each would shut out every new folder.
 - Should a pattern avoid a raw carriage return, as a comment does? One that names a file with it has
   `[`, the character itself and `]`. Git reads that correctly. A tool that ends lines there doesn't
   match that file, and reads a stray pattern that starts with `]`.

@@ -25,7 +25,14 @@ pub fn promise_for(path: Str, required: [Str], files: [File]) -> Promise {
 // Returns the fate that a later file has to get, or none if it may go either way.
 pub fn promised_fate(path: Str, settings: [Setting], required: [Str], files: [File]) -> Fate? {
   if promise_for(path, required, files) == :stays_out { return :ignored }
-  if try setting_for(path, settings, files) == :kept { return :kept }
+
+  setting = setting_for(path, settings, files)
+  if setting is none {
+    ignored = files.filter(file => file.fate == :ignored)
+    if ignored.any(file => setting_for(file.path, settings, files) is none) { return none }
+  }
+
+  if setting != :ignored { return :kept }
 
   last_match = required.filter_map(line => fate_by(line, path, false)).last()
   if last_match != :kept { return :ignored }
