@@ -71,6 +71,16 @@ test "an extension can stand in for some folders while another is excluded whole
   expect written(projects.join(" ")) == "*.o /vendor/"
 }
 
+test "a backslash is part of a name, and not a separator" {
+  expect written(`+config\a.ini -config\prod.key`) == `/config\\prod.key`
+}
+
+test "names are matched by case" {
+  built = build(marked("+X.LOG -a.log -b.log"))
+  expect built.text == "/*.log\n"
+  expect built.decisions[0].line_number is none
+}
+
 test "required lines stay as they are, even if they match nothing" {
   expect build(marked("+a -b"), ["# Secrets", "", "*.key  ", "["]).text
     == "/b\n# Secrets\n\n*.key  \n[\n"

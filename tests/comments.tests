@@ -81,6 +81,13 @@ test "nor does a carriage return, for a tool that ends lines there" {
   expect build(files, with_comments: true).text == `# 2 files, such as out/0\r*.c` + "\n/out/\n"
 }
 
+test "a pattern, unlike its comment, has the carriage return itself" {
+  icons = ["a", "b"].map(folder => File { path: "{folder}/Icon\r", fate: :ignored })
+  built = build(marked("+a/1 +b/2") + icons, with_comments: true)
+  expect built.lines.map(line => line.text) == [`# 2 files, such as a/Icon\r`, "Icon[\r]"]
+  expect built.decisions.map(decision => decision.line_number) == [none, none, 2, 2]
+}
+
 test "a saved list's comments stay as they are, like any required line" {
   saved = lines_for("+a.c -out/1 -out/2")
   expect lines_for("+a.c -out/0 -out/1 -out/2", saved) == saved

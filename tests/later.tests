@@ -74,6 +74,15 @@ test "it isn't if an exception follows it, or if it's only for folders or for th
   expect lines.has("/out/x/*")
 }
 
+test "nor if it has three stars, or a space at its end" {
+  files = "+out/x/keep -out/x/b"
+  expect lines_for(["/out/**"], files, later: "-out/x/new")
+    == ["/out/**", "!/out/x/", "!/out/x/keep"]
+  pattern = each("/out/***", "/out/** ")
+  expect lines_for([pattern], files, later: "-out/x/new")
+    == [pattern, "!/out/x/", "/out/x/*", "!/out/x/keep"]
+}
+
 test "a large folder of kept files takes one line" {
   music = List.filled_by(5000, n => "+Music/album{n % 50}/{n}.mp3").join(" ")
   files = "+Documents/tax.pdf {music} -Videos/film.mkv"

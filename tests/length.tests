@@ -56,6 +56,13 @@ test "a shared name is used even if another choice has its extension" {
   expect build(albums + marked("+scans/all.pdf")).text.lines() == ["folder.jpg", "/scans/*.jpg"]
 }
 
+test "it's used as an exception too" {
+  built = build(repeated(10, "-album%/IMG_%.jpg +album%/folder.jpg +scans/s%.jpg"))
+  expect built.text.lines() == ["*.jpg", "!/scans/*.jpg", "!folder.jpg"]
+  covers = built.decisions.filter(decision => decision.path.ends_with("/folder.jpg"))
+  expect covers.size == 10 and covers.all(decision => decision.line_number == 3)
+}
+
 test "it's used to overrule a required exception too" {
   albums = repeated(20, "+p/album%/IMG_%.jpg -p/album%/folder.jpg -p/scans/s%.jpg")
   expect build(albums + marked("+p/scans/all.pdf"), ["!*.jpg"]).text.lines()

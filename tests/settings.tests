@@ -67,6 +67,18 @@ test "a setting is refused by its folder" {
   expect build_with_settings(files, settings("+b +b")) == build_with_settings(files, settings("+b"))
 }
 
+test "a bad tree is reported before a bad setting, and that before a bad pattern" {
+  expect build_with_settings(marked("+a +/b"), settings("+a/x"), ["/a**"]) fails BadTree.bad_path(
+    "/b"
+  )
+  expect build_with_settings(marked("+a"), settings("+a/x"), [
+    "/a**",
+  ]) fails BadSetting.blocked_by_file("a/x")
+  expect build_with_settings(marked("+a"), settings("+x"), [
+    "/a**",
+  ]) fails BadPattern.ambiguous_stars("/a**")
+}
+
 test "a folder that doesn't exist is ignored alone, and not with those on the way down to it" {
   expect lines_for("-x/y/z", "+a", later: "-x/y/z/1") == ["/x/y/z/"]
 }
@@ -108,6 +120,22 @@ test "but it isn't preferred for doing that" {
     == ["*.o", "/Downloads/", "/Trash/"]
 }
 
+test "set folders that stay open may share an exception" {
+  expect lines_for("+p +q +r", "-1 -2 -3 -4", later: "+p/n +new/x -n") == ["/*", "!/*/"]
+}
+
+test "a required line whose last name is all stars does a setting's job" {
+  pattern = each("tmp/***", "/tmp/*  ")
+  expect lines_for("-tmp", "+k -tmp/1", later: "-tmp/2", must_stay: [pattern]) == [pattern]
+}
+
+test "no other required line does, and nor does one that an exception follows" {
+  required = each("/tmp/?*", "/tmp/* !a a")
+  expect lines_for("-tmp", "+k -tmp/1", later: "-tmp/2", must_stay: required.words().list())
+      .join(" ")
+    == "/tmp/ {required}"
+}
+
 test "a line that overrules a required exception has no wildcard where a setting reaches" {
   files = "+a/b.c -a/1.md -a/2.md +b/b.c -b/1.md -b/2.md"
   expect lines_for(each("+a", "-a"), files, later: "+a/3.md", must_stay: ["!*.md"])
@@ -123,6 +151,11 @@ test "a folder that's set to keep is emptied file by file, even against a requir
 test "a folder that comes back whole still follows its setting" {
   expect lines_for("-v", "+v/a", later: "-v/b -v/c/d", must_stay: ["v/"])
     == ["/v/*", "!/v/a", "v/", "!/v/"]
+}
+
+test "so a setting to ignore shuts a folder of secrets whose only file is kept" {
+  expect lines_for("-secrets", "+secrets/README.md", "-secrets/prod.key", ["secrets/"])
+    == ["/secrets/*", "!/secrets/README.md", "secrets/", "!/secrets/"]
 }
 
 test "unticking a folder's only file shuts it, unless it has its own setting" {
