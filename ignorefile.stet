@@ -145,9 +145,8 @@ fn build_for(
   claim if succeeds and with_comments { has_true_comments(result.lines, result.decisions) }
 
   must_stay_lines = required_lines(marked, must_stay)
-  later = Outlook.new(marked, set, must_stay_lines)
-  marked.keep_open(later.folders_to_keep(marked))
-  plain = describe(marked, choose_lines(marked, later, must_stay_lines))
+  outlook = Outlook.new(edit marked, set, must_stay_lines)
+  plain = describe(marked, choose_lines(marked, outlook, must_stay_lines))
   built = if with_comments { commented(plain) } else { plain }
 
   // A wrong ignore file could leave a file out of a backup unnoticed, so a crash is better.

@@ -41,7 +41,7 @@ pub fn choose_lines(tree: Tree, outlook: Outlook, required: [Line]) -> List<Line
   reopened = required + reopening_lines(tree, required)
   ending = reopened + corrections(tree, outlook, reopened)
   var drafts = List<List<Line>>()
-  for sheltered in ways_to_shelter(tree, outlook) {
+  for sheltered in ways_to_shelter(outlook) {
     invariant every lines in drafts { can_end_with(tree, lines, ending) }
 
     for found in take drafts_for(tree, outlook, ending, sheltered) { drafts.push_unique(found) }
@@ -53,9 +53,9 @@ pub fn choose_lines(tree: Tree, outlook: Outlook, required: [Line]) -> List<Line
 
 // Each set folder that a line such as `*.log` spills into may need another line to undo it, so the
 // list can be shorter if they're all left alone.
-fn ways_to_shelter(tree: Tree, outlook: Outlook) -> List<List<EntryId>> {
-  open = outlook.open_folders(tree)
-  if open.is_empty() or outlook.is_reached(root) { [[]] } else { [open, []] }
+fn ways_to_shelter(outlook: Outlook) -> List<List<EntryId>> {
+  open = outlook.open_folders
+  if open.is_empty() or open[0] == root { [[]] } else { [open, []] }
 }
 
 // The planner only nests its rules, but people often write ones that cross, as `*.log` and `/tmp/*`
@@ -98,11 +98,8 @@ fn with_shared_names(
   claim every lines in result { can_end_with(tree, lines, ending) }
 
   (folders, style) = approaches[approaches.size - 1]
-  settled = settled_by(tree, outlook, ending)
-  ids = List<EntryId>.filled_by(settled.size, id => id).filter(id => {
-    id != root and settled[id] is none and not outlook.is_below_setting[id]
-  })
-
+  settled = outlook.settled_fates(tree, ending)
+  ids = tree.ids_where(id => id != root and settled[id] is none)
   var drafts = List<List<Line>>()
   for fate in Fate.all {
     rules = rules_for_shared_names(tree, ids, fate, :any_rule, sheltered)
@@ -168,12 +165,11 @@ fn draft(
   claim if are_true_to_text(tree, ending) { are_true_to_text(tree, result) }
 
   beginning = lines_of(tree, start)
-  settled = settled_by(tree, outlook, ending)
+  settled = outlook.settled_fates(tree, ending)
   so_far = own_fates(tree, beginning)
   now = List.filled_by(settled.size, id => settled[id] else so_far[id] else :kept)
   may_open = folders_to_open(tree, outlook, folders, settled, now)
-  unreached = goals(tree, settled, may_open).filter(id => not outlook.is_below_setting[id])
-  middle = plan_lines(tree, unreached, now, style, sheltered)
+  middle = plan_lines(tree, goals(tree, settled, may_open), now, style, sheltered)
   without_needless_lines(tree, outlook, beginning + middle + ending)
 }
 
@@ -181,13 +177,13 @@ fn corrections(tree: Tree, outlook: Outlook, earlier: [Line]) -> List<Line> {
   claim required_texts(result).is_empty() and are_true_to_text(tree, result)
 
   // What the earlier lines don't match will be set right by the first two parts.
-  given = settled_by(tree, outlook, earlier)
+  given = outlook.settled_fates(tree, earlier)
   now = List.filled_by(given.size, id => given[id] else tree.entries[id].wanted)
   unsettled = List<Fate?>.filled(now.size, none)
   ids = goals(tree, unsettled, already_emptied(tree, now))
 
   // Nothing follows these lines to undo what they do to later files.
-  sheltered = outlook.open_folders(tree)
+  sheltered = outlook.open_folders
   plain = plan_lines(tree, ids, now, :narrow_rules, sheltered)
   unmet = ids.filter(id => now[id] == :kept or tree.entries[id].wanted == :kept)
   start = rules_for_shared_names(tree, unmet, :ignored, :narrow_rules, sheltered)
@@ -198,15 +194,6 @@ fn corrections(tree: Tree, outlook: Outlook, earlier: [Line]) -> List<Line> {
   then = List.filled_by(now.size, id => so_far[id] else now[id])
   shared = beginning + plan_lines(tree, ids, then, :narrow_rules, sheltered)
   if shared.size < plain.size { shared } else { plain }
-}
-
-// Returns the fate that these lines give each entry itself. A folder that's left to the settings
-// counts as ignored already, so that it never counts toward a line that reaches outside it.
-fn settled_by(tree: Tree, outlook: Outlook, lines: [Line]) -> List<Fate?> {
-  own = own_fates(tree, lines)
-  List.filled_by(own.size, id => {
-    if outlook.is_left_to_settings(tree, id) { some(Fate.ignored) } else { own[id] }
-  })
 }
 
 fn plan_lines(

@@ -124,8 +124,7 @@ fn Planner.addition_for(edit self, top: EntryId) -> Addition {
   @choose_all(top)
 
   // Required exceptions may keep both the folder and one of its ignored files.
-  if @outlook.is_left_to_settings(@tree, top)
-      and @step_for(top, no_effect, no_effect).cost is none {
+  if @tree.entries[top].wanted == :ignored and @step_for(top, no_effect, no_effect).cost is none {
     return Addition { after: [exact_rule(@tree, top, :ignored)] }
   }
 

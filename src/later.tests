@@ -6,8 +6,7 @@ fn written(folder: Str, setting: Fate, list: Str, must_stay: [Str] = []) -> Text
   files = marked(list)
   var tree = Tree.new(files)
   required = required_lines(tree, must_stay)
-  outlook = Outlook.new(tree, Map.of_pairs([(folder, setting)]), required)
-  tree.keep_open(outlook.folders_to_keep(tree))
+  outlook = Outlook.new(edit tree, Map.of_pairs([(folder, setting)]), required)
   with_lines_for_settings(tree, outlook, required).map(line => line.text).join(" ")
 }
 

@@ -5,10 +5,8 @@ import ./outlook { Outlook }
 import ./tree { EntryId, Tree, root }
 
 // The lines have to give every file its marked fate, and those that are returned still do. Required
-// lines and fences are never removed.
-//
-// The settings' lines are still to come. They're taken to give each entry below a setting its
-// wanted fate, unless a later line matches it, and to ignore the folders that are left to them.
+// lines and fences are never removed. The settings' lines are still to come, and the outlook says
+// what they'll do.
 pub fn without_needless_lines(tree: Tree, outlook: Outlook, take lines: List<Line>) -> List<Line> {
   claim required_texts(result) == required_texts(old lines)
   claim if are_true_to_text(tree, old lines) { are_true_to_text(tree, result) }
@@ -81,16 +79,12 @@ fn Trial.is_right(self, id: EntryId) -> Bool {
   }
 }
 
-// Whether the last line that matches the entry itself ignores it.
+// Whether the entry itself is ignored, whatever happens to its folders.
 fn Trial.is_ignored(self, id: EntryId) -> Bool {
-  if @outlook.is_left_to_settings(@tree, id) { return true }
-
   last: Size? = @matching[id].last_where(position => not @is_removed[position])
-  if @outlook.is_below_setting[id] and not (last is some(at) and at >= @first_required) {
-    return @tree.entries[id].wanted == :ignored
-  }
-
-  last is some(position) and @lines[position].fate == :ignored
+  fate = last.map(position => @lines[position].fate)
+  by_ending = if last is some(at) and at >= @first_required { fate } else { none }
+  (@outlook.settled_fate(id, by_ending) else fate) == :ignored
 }
 
 fn Trial.is_in_excluded_folder(self, id: EntryId) -> Bool {

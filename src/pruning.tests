@@ -9,8 +9,9 @@ fn line_for(tree: Tree, fate: Fate, paths: [Str]) -> Line {
   Line.of_rule(tree, Rule { pattern, fate, is_for_folders: false })
 }
 
-fn pruned(tree: Tree, take lines: List<Line>) -> List<Text> {
-  without_needless_lines(tree, Outlook.new(tree, Map(), []), lines).map(line => line.text)
+fn pruned(take tree: Tree, take lines: List<Line>) -> List<Text> {
+  outlook = Outlook.new(edit tree, Map(), [])
+  without_needless_lines(tree, outlook, lines).map(line => line.text)
 }
 
 test "a folder's line goes if its files are ignored anyway" {

@@ -19,17 +19,14 @@ pub fn has_better_names_inside(tree: Tree, outlook: Outlook, settled: [Fate?]) -
   List.filled_by(own.size, id => inside[id] > own[id])
 }
 
-// Returns the most that each entry's name or one of its extensions saves. It saves nothing in a set
-// folder.
+// Returns the most that each entry's name or one of its extensions saves. It saves nothing on what
+// the settings' lines ignore.
 fn savings_by_entry(tree: Tree, outlook: Outlook) -> List<Int> {
   outermost = outermost_ignored(tree)
   by_group = tree.names.groups.map(group => {
     if group.pattern is :anything { return 0 }
 
-    named = group.members.filter(id => {
-      outlook.has_unset_files[id] or tree.entries[id].wanted == :kept
-    })
-
+    named = group.members.filter(id => outlook.settled_fate(id, none) != :ignored)
     saving(tree, named, outermost)
   })
 

@@ -110,6 +110,11 @@ pub fn Tree.keep_open(edit self, folders: [EntryId]) {
   }
 }
 
+// Returns the entries that pass the test, in order.
+pub fn Tree.ids_where(self, test: fn(EntryId) -> Bool) -> List<EntryId> {
+  List<EntryId>.filled_by(@entries.size, id => id).filter(id => test(id))
+}
+
 // Says for each entry whether it's a file with this mark, or has one in it at any depth.
 pub fn Tree.holds(self, mark: Fate) -> List<Bool> { @holds_any(id => @entries[id].wanted == mark) }
 
