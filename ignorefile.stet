@@ -176,7 +176,7 @@ fn describe(marked: Tree, chosen: [lines.Line]) -> IgnoreFile {
   built = IgnoreFile {
     text: ended.join(""),
     lines: List.filled_by(chosen.size, at => {
-      Line { number: at + 1, text: chosen[at].text, is_required: chosen[at].rule is none }
+      Line { number: at + 1, text: chosen[at].text, is_required: chosen[at].is_required() }
     }),
     decisions: marked.file_ids.map(id => decision(marked, id, verdicts[id])),
   }

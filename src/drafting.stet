@@ -8,7 +8,7 @@
 
 import ./crossing { rules_for_shared_names }
 import ./later { at_full_price, with_lines_for_settings }
-import ./lines { Line, are_true_to_text, own_fates, required_texts }
+import ./lines { Draft, Line, are_true_to_text, own_fates, required_texts }
 import ./outlook { Outlook }
 import ./patterns { Rule }
 import ./planner { plan }
@@ -39,10 +39,10 @@ pub fn choose_lines(tree: Tree, outlook: Outlook, required: [Line]) -> List<Line
   claim if are_true_to_text(tree, required) { are_true_to_text(tree, result) }
 
   reopened = required + reopening_lines(tree, required)
-  ending = reopened + corrections(tree, outlook, reopened)
-  var drafts = List<List<Line>>()
+  ending = Draft.of_ending(reopened + corrections(tree, outlook, reopened))
+  var drafts = List<Draft>()
   for sheltered in ways_to_shelter(outlook) {
-    invariant every lines in drafts { can_end_with(tree, lines, ending) }
+    invariant every found in drafts { can_end_with(tree, found.lines, ending.lines) }
 
     for found in take drafts_for(tree, outlook, ending, sheltered) { drafts.push_unique(found) }
   }
@@ -61,23 +61,18 @@ fn ways_to_shelter(outlook: Outlook) -> List<List<EntryId>> {
 // The planner only nests its rules, but people often write ones that cross, as `*.log` and `/tmp/*`
 // do. So each draft's broad rules are also tried as a start, with the rest planned again after
 // them.
-fn drafts_for(
-  tree: Tree,
-  outlook: Outlook,
-  ending: [Line],
-  sheltered: [EntryId],
-) -> List<List<Line>> {
-  claim every lines in result { can_end_with(tree, lines, ending) }
+fn drafts_for(tree: Tree, outlook: Outlook, ending: Draft, sheltered: [EntryId]) -> List<Draft> {
+  claim every found in result { can_end_with(tree, found.lines, ending.lines) }
 
   var drafts = approaches.map(((folders, style)) => {
     draft(tree, outlook, [], ending, folders, style, sheltered)
   })
 
-  plain_size = drafts[drafts.size - 1].size
+  plain_size = drafts[drafts.size - 1].lines.size
   drafts.append(with_shared_names(tree, outlook, ending, sheltered, plain_size))
   for start in broad_starts(drafts) {
     // The prover can find this by itself, but slowly.
-    invariant every lines in drafts { can_end_with(tree, lines, ending) }
+    invariant every found in drafts { can_end_with(tree, found.lines, ending.lines) }
 
     drafts.push(draft(tree, outlook, start, ending, :exclude, :any_rule, sheltered))
   }
@@ -91,27 +86,27 @@ fn drafts_for(
 fn with_shared_names(
   tree: Tree,
   outlook: Outlook,
-  ending: [Line],
+  ending: Draft,
   sheltered: [EntryId],
   plain_size: Size,
-) -> List<List<Line>> {
-  claim every lines in result { can_end_with(tree, lines, ending) }
+) -> List<Draft> {
+  claim every found in result { can_end_with(tree, found.lines, ending.lines) }
 
   (folders, style) = approaches[approaches.size - 1]
-  settled = outlook.settled_fates(tree, ending)
+  settled = outlook.settled_fates(tree, ending.lines)
   ids = tree.ids_where(id => id != root and settled[id] is none)
-  var drafts = List<List<Line>>()
+  var drafts = List<Draft>()
   for fate in Fate.all {
     rules = rules_for_shared_names(tree, ids, fate, :any_rule, sheltered)
-    if rules.is_empty() or rules.size + ending.size >= plain_size { continue }
+    if rules.is_empty() or rules.size + ending.lines.size >= plain_size { continue }
 
-    lines = if fate == :ignored {
+    found = if fate == :ignored {
       draft(tree, outlook, rules, ending, folders, style, sheltered)
     } else {
-      draft(tree, outlook, [], lines_of(tree, rules) + ending, folders, style, sheltered)
+      draft(tree, outlook, [], ending.preceded_by(lines_of(tree, rules)), folders, style, sheltered)
     }
 
-    if lines.size < plain_size { drafts.push(lines) }
+    if found.lines.size < plain_size { drafts.push(found) }
   }
 
   drafts
@@ -140,10 +135,10 @@ fn best_position(drafts: [List<Line>]) -> Size {
 spec fn exceptions(lines: [Line]) -> Int { lines.count(line => line.fate == :kept) }
 
 // Returns each draft's tree-wide rules, and its rules for any depth, without repeats.
-fn broad_starts(drafts: [List<Line>]) -> List<List<Rule>> {
+fn broad_starts(drafts: [Draft]) -> List<List<Rule>> {
   var starts = List<List<Rule>>()
-  for lines in drafts {
-    rules = lines.filter_map(line => line.rule)
+  for found in drafts {
+    rules = found.lines.filter_map(line => line.rule)
     starts.push_unique(rules.filter(rule => rule.pattern.is_tree_wide()))
     starts.push_unique(rules.filter(rule => rule.pattern.is_any_depth))
   }
@@ -156,21 +151,21 @@ fn draft(
   tree: Tree,
   outlook: Outlook,
   start: [Rule],
-  ending: [Line],
+  ending: Draft,
   folders: Folders,
   style: Style,
   sheltered: [EntryId],
-) -> List<Line> {
-  claim required_texts(result) == required_texts(ending)
-  claim if are_true_to_text(tree, ending) { are_true_to_text(tree, result) }
+) -> Draft {
+  claim required_texts(result.lines) == required_texts(ending.lines)
+  claim if are_true_to_text(tree, ending.lines) { are_true_to_text(tree, result.lines) }
 
   beginning = lines_of(tree, start)
-  settled = outlook.settled_fates(tree, ending)
+  settled = outlook.settled_fates(tree, ending.lines)
   so_far = own_fates(tree, beginning)
   now = List.filled_by(settled.size, id => settled[id] else so_far[id] else :kept)
   may_open = folders_to_open(tree, outlook, folders, settled, now)
   middle = plan_lines(tree, goals(tree, settled, may_open), now, style, sheltered)
-  without_needless_lines(tree, outlook, beginning + middle + ending)
+  without_needless_lines(tree, outlook, ending.preceded_by(beginning + middle))
 }
 
 fn corrections(tree: Tree, outlook: Outlook, earlier: [Line]) -> List<Line> {

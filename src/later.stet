@@ -6,19 +6,19 @@
 // out for each possibility, from the deepest folders up.
 
 import ./effects { Effect, EffectId, effects, followed_by, line_cost, no_effect }
-import ./lines { Line, apply, are_true_to_text, own_fates, required_texts }
+import ./lines { Draft, Line, apply, are_true_to_text, own_fates, required_texts }
 import ./names { all_names }
 import ./outlook { Outlook }
 import ./patterns { Pattern, Rule, exact_rule }
 import ./spill { Spill, Spilled }
 import ./tree { EntryId, Fate, Tree, root }
 
-// Adds the settings' lines to a list that's right for the rest of the tree.
-pub fn with_lines_for_settings(tree: Tree, outlook: Outlook, lines: [Line]) -> List<Line> {
-  claim required_texts(result) == required_texts(lines)
-  claim if are_true_to_text(tree, lines) { are_true_to_text(tree, result) }
+// Adds the settings' lines to a draft that's right for the rest of the tree.
+pub fn with_lines_for_settings(tree: Tree, outlook: Outlook, draft: Draft) -> List<Line> {
+  claim required_texts(result) == required_texts(draft.lines)
+  claim if are_true_to_text(tree, draft.lines) { are_true_to_text(tree, result) }
 
-  with_additions(tree, lines, additions(tree, outlook, lines))
+  with_additions(tree, draft, additions(tree, outlook, draft))
 }
 
 // Returns lists to compare some drafts by. A set folder can count against a draft whose lines it
@@ -27,19 +27,19 @@ pub fn with_lines_for_settings(tree: Tree, outlook: Outlook, lines: [Line]) -> L
 pub fn at_full_price(
   tree: Tree,
   outlook: Outlook,
-  drafts: [List<Line>],
-  ending: [Line],
+  drafts: [Draft],
+  ending: Draft,
 ) -> List<List<Line>> {
   claim result.size == drafts.size
 
   alone = additions(tree, outlook, ending)
-  drafts.map(lines => {
-    var added = additions(tree, outlook, lines)
+  drafts.map(draft => {
+    var added = additions(tree, outlook, draft)
     for at, least in alone {
       if added[at].cost() < least.cost() { added[at] = least }
     }
 
-    with_additions(tree, lines, added)
+    with_additions(tree, draft, added)
   })
 }
 
@@ -49,34 +49,28 @@ data Addition { before: List<Rule> = [], after: List<Rule> = [] }
 
 fn Addition.cost(self) -> Int { (@before + @after).sum(rule => line_cost(rule.fate)) }
 
-fn with_additions(tree: Tree, lines: [Line], added: [Addition]) -> List<Line> {
-  claim required_texts(result) == required_texts(lines)
-  claim if are_true_to_text(tree, lines) { are_true_to_text(tree, result) }
+fn with_additions(tree: Tree, draft: Draft, added: [Addition]) -> List<Line> {
+  claim required_texts(result) == required_texts(draft.lines)
+  claim if are_true_to_text(tree, draft.lines) { are_true_to_text(tree, result) }
 
-  at = first_required(lines)
   before = added.flat_map(addition => addition.before).map(rule => Line.of_rule(tree, rule))
   after = added.flat_map(addition => addition.after).map(rule => Line.of_rule(tree, rule))
-  lines[..at] + before + lines[at..] + after
-}
-
-fn first_required(lines: [Line]) -> Size {
-  lines.find_where(line => line.rule is none) else lines.size
+  draft.early() + before + draft.ending() + after
 }
 
 // Returns one for each outermost set folder.
-fn additions(tree: Tree, outlook: Outlook, lines: [Line]) -> List<Addition> {
+fn additions(tree: Tree, outlook: Outlook, draft: Draft) -> List<Addition> {
   if outlook.outermost_folders.is_empty() { return [] }
 
-  at = first_required(lines)
   var planner = Planner {
     tree,
     outlook,
-    spill: Spill.new(tree, outlook.has_files, lines),
-    now: own_fates(tree, lines[..at]).map(fate => fate else :kept),
-    settled: own_fates(tree, lines[at..]),
+    spill: Spill.new(tree, outlook.has_files, draft.early()),
+    now: own_fates(tree, draft.early()).map(fate => fate else :kept),
+    settled: own_fates(tree, draft.ending()),
   }
 
-  verdicts = apply(tree, lines)
+  verdicts = apply(tree, draft.lines)
   var found = List<Addition>()
   for top in outlook.outermost_folders {
     is_shut = verdicts[tree.entries[top].parent].fate == :ignored

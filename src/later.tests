@@ -7,7 +7,7 @@ fn written(folder: Str, setting: Fate, list: Str, must_stay: [Str] = []) -> Text
   var tree = Tree.new(files)
   required = required_lines(tree, must_stay)
   outlook = Outlook.new(edit tree, Map.of_pairs([(folder, setting)]), required)
-  with_lines_for_settings(tree, outlook, required).map(line => line.text).join(" ")
+  with_lines_for_settings(tree, outlook, Draft.of_ending(required)).map(line => line.text).join(" ")
 }
 
 test "under keep, each ignored file or folder is named" {

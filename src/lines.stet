@@ -21,6 +21,23 @@ pub fn Line.of_rule(tree: Tree, rule: Rule) -> Line {
   Line { text: rule.text(tree), fate: rule.fate, matches: rule.matches(tree), rule }
 }
 
+pub fn Line.is_required(self) -> Bool { @rule is none }
+
+// A list that has all but the settings' lines. Its ending is the required lines and those that
+// overrule them, and the settings' lines will go between that and the early lines.
+pub data Draft { lines: List<Line>, early_count: Size } where early_count <= lines.size
+
+pub fn Draft.of_ending(take lines: List<Line>) -> Draft { Draft { lines, early_count: 0 } }
+
+pub fn Draft.early(self) -> [Line] { @lines[..@early_count] }
+pub fn Draft.ending(self) -> [Line] { @lines[@early_count..] }
+
+// Returns the draft with some more lines at its start.
+pub fn Draft.preceded_by(self, take first: List<Line>) -> Draft {
+  early_count = first.size + @early_count
+  Draft { lines: first + @lines, early_count }
+}
+
 // Whether what's recorded of a line is what its text says. For a line that must stay, that leaves
 // out which entries it matches.
 pub spec fn is_true_to_text(tree: Tree, line: Line) -> Bool {

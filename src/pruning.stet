@@ -1,36 +1,38 @@
 // Removes the lines that an ignore file doesn't need.
 
-import ./lines { Line, are_true_to_text, required_texts }
+import ./lines { Draft, Line, are_true_to_text, required_texts }
 import ./outlook { Outlook }
 import ./tree { EntryId, Tree, root }
 
 // The lines have to give every file its marked fate, and those that are returned still do. Required
 // lines and fences are never removed. The settings' lines are still to come, and the outlook says
 // what they'll do.
-pub fn without_needless_lines(tree: Tree, outlook: Outlook, take lines: List<Line>) -> List<Line> {
-  claim required_texts(result) == required_texts(old lines)
-  claim if are_true_to_text(tree, old lines) { are_true_to_text(tree, result) }
-  claim result.filter(line => line.is_fence) == (old lines).filter(line => line.is_fence)
+pub fn without_needless_lines(tree: Tree, outlook: Outlook, take draft: Draft) -> Draft {
+  claim required_texts(result.lines) == required_texts(old draft.lines)
+  claim if are_true_to_text(tree, old draft.lines) { are_true_to_text(tree, result.lines) }
+  claim result.lines.filter(line => line.is_fence)
+    == (old draft.lines).filter(line => line.is_fence)
 
-  var trial = Trial.new(tree, outlook, lines)
+  var trial = Trial.new(tree, outlook, draft)
 
   // Removing a line can leave its exceptions with nothing to do, and the other way around.
   while trial.remove_needless() {}
 
   is_removed = take trial.is_removed
+  early_count = is_removed[..draft.early_count].count(is_gone => not is_gone)
   var needed = List<Line>()
-  for position, line in take lines {
+  for position, line in take draft.lines {
     if not is_removed[position] { needed.push(line) }
   }
 
-  needed
+  Draft { lines: needed, early_count }
 }
 
 type Trial {
   tree: read Tree,
   outlook: read Outlook,
   lines: [Line],
-  first_required: Size,
+  early_count: Size,
   // For each entry, the positions of the lines that match it.
   matching: List<List<Size>>,
   is_removed: List<Bool>,
@@ -40,7 +42,8 @@ type Trial {
     if line.rule is none or line.is_fence { not @is_removed[position] }
   }
 
-fn Trial.new(tree: Tree, outlook: Outlook, lines: [Line]) -> Trial {
+fn Trial.new(tree: Tree, outlook: Outlook, draft: Draft) -> Trial {
+  lines = draft.lines[..]
   var matching = List<List<Size>>.filled(tree.entries.size, [])
   for position, line in lines {
     for id in line.matches { matching[id].push(position) }
@@ -50,7 +53,7 @@ fn Trial.new(tree: Tree, outlook: Outlook, lines: [Line]) -> Trial {
     tree,
     outlook,
     lines,
-    first_required: lines.find_where(line => line.rule is none) else lines.size,
+    early_count: draft.early_count,
     matching,
     is_removed: List.filled(lines.size, false),
   }
@@ -61,7 +64,7 @@ fn Trial.remove_needless(edit self) -> Bool {
   var has_removed = false
   for position in 0..@lines.size {
     line = @lines[position]
-    if @is_removed[position] or line.rule is none or line.is_fence { continue }
+    if @is_removed[position] or line.is_required() or line.is_fence { continue }
 
     @is_removed[position] = true
     is_needless = line.matches.all(id => @is_right(id))
@@ -83,7 +86,7 @@ fn Trial.is_right(self, id: EntryId) -> Bool {
 fn Trial.is_ignored(self, id: EntryId) -> Bool {
   last: Size? = @matching[id].last_where(position => not @is_removed[position])
   fate = last.map(position => @lines[position].fate)
-  by_ending = if last is some(at) and at >= @first_required { fate } else { none }
+  by_ending = if last is some(at) and at >= @early_count { fate } else { none }
   (@outlook.settled_fate(id, by_ending) else fate) == :ignored
 }
 

@@ -11,7 +11,8 @@ fn line_for(tree: Tree, fate: Fate, paths: [Str]) -> Line {
 
 fn pruned(take tree: Tree, take lines: List<Line>) -> List<Text> {
   outlook = Outlook.new(edit tree, Map(), [])
-  without_needless_lines(tree, outlook, lines).map(line => line.text)
+  draft = Draft.of_ending([]).preceded_by(lines)
+  without_needless_lines(tree, outlook, draft).lines.map(line => line.text)
 }
 
 test "a folder's line goes if its files are ignored anyway" {
@@ -43,4 +44,16 @@ test "a line goes if only a later, needless one gave it work" {
   ]
 
   expect pruned(tree, lines) == ["*.o"]
+}
+
+test "a draft's ending stays apart from its early lines, whichever of them go" {
+  files = marked("+a.c -a.o -b.o -c")
+  var tree = Tree.new(files)
+  outlook = Outlook.new(edit tree, Map(), [])
+  ending =
+    Draft.of_ending([line_for(tree, :ignored, ["a.o", "b.o"]), line_for(tree, :kept, ["a.c"])])
+  draft = ending.preceded_by([line_for(tree, :ignored, ["a.o"]), line_for(tree, :ignored, ["c"])])
+  needed = without_needless_lines(tree, outlook, draft)
+  expect needed.early().map(line => line.text) == ["/c"]
+  expect needed.ending().map(line => line.text) == ["/*.o"]
 }

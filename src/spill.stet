@@ -7,13 +7,12 @@ import ./names { GroupId, all_names }
 import ./patterns { Pattern, Rule }
 import ./tree { EntryId, Fate, Tree, root }
 
-// The rules for any depth that come before the required lines.
+// The rules for any depth among a draft's early lines.
 pub type Spill { tree: read Tree, has_files: [Bool], for_files: Rules, for_folders: Rules }
 
-pub fn Spill.new(tree: Tree, has_files: [Bool], lines: [Line]) -> Spill {
+pub fn Spill.new(tree: Tree, has_files: [Bool], early: [Line]) -> Spill {
   from tree, has_files
 
-  early = lines[..lines.find_where(line => line.rule is none) else lines.size]
   rules = early.filter_map(line => line.rule).filter(rule => rule.pattern.is_any_depth)
   Spill {
     tree,
