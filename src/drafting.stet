@@ -7,7 +7,7 @@
 // 6. The same for the set folders with nothing to keep, each of which is named by itself.
 
 import ./crossing { rules_for_shared_names }
-import ./later { at_full_price, with_lines_for_settings }
+import ./setting_lines { padded_for_comparing, with_lines_for_settings }
 import ./lines { Draft, Line, are_true_to_text, own_fates, required_texts }
 import ./outlook { Outlook }
 import ./patterns { Rule }
@@ -47,7 +47,7 @@ pub fn choose_lines(tree: Tree, outlook: Outlook, required: [Line]) -> List<Line
     for found in take drafts_for(tree, outlook, ending, sheltered) { drafts.push_unique(found) }
   }
 
-  best = drafts.remove(best_position(at_full_price(tree, outlook, drafts, ending)))
+  best = drafts.remove(best_position(padded_for_comparing(tree, outlook, drafts, ending)))
   with_lines_for_settings(tree, outlook, best)
 }
 
@@ -209,7 +209,7 @@ fn lines_of(tree: Tree, rules: [Rule]) -> List<Line> {
   rules.map(rule => Line.of_rule(tree, rule))
 }
 
-// Returns the entries that need their wanted fate, leaving out those that later lines have settled.
+// Returns the entries that need their wanted fate, leaving out those that are already settled.
 // A folder of ignored files stands for all of them, unless it's opened. Then its own fate doesn't
 // matter, and what's in it has to be ignored.
 fn goals(tree: Tree, settled: [Fate?], may_open: [Bool]) -> List<EntryId> {

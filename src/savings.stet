@@ -6,7 +6,7 @@ import ./outlook { Outlook }
 import ./tree { EntryId, Fate, Tree, root }
 
 // Says for each entry whether it's a folder in which everything can be ignored by a name that saves
-// more than the folder's own. What later lines have settled as ignored needs no name.
+// more than the folder's own. What is already settled as ignored needs no name.
 pub fn has_better_names_inside(tree: Tree, outlook: Outlook, settled: [Fate?]) -> List<Bool> {
   own = savings_by_entry(tree, outlook)
   var inside = tree.entries.map(entry => if entry.is_folder { Int.max_value() } else { 0 })

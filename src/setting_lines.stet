@@ -21,10 +21,10 @@ pub fn with_lines_for_settings(tree: Tree, outlook: Outlook, draft: Draft) -> Li
   with_additions(tree, draft, additions(tree, outlook, draft))
 }
 
-// Returns lists to compare some drafts by. A set folder can count against a draft whose lines it
-// has to undo, but never for one. So each gets at least the lines that it takes with just the
-// ending.
-pub fn at_full_price(
+// Returns a list to compare each draft by, which is only to be measured and never written. A set
+// folder can count against a draft whose lines it has to undo, but never for one. So each is padded
+// to at least the lines that it takes with just the ending.
+pub fn padded_for_comparing(
   tree: Tree,
   outlook: Outlook,
   drafts: [Draft],
@@ -62,7 +62,7 @@ fn with_additions(tree: Tree, draft: Draft, added: [Addition]) -> List<Line> {
 fn additions(tree: Tree, outlook: Outlook, draft: Draft) -> List<Addition> {
   if outlook.outermost_folders.is_empty() { return [] }
 
-  var planner = Planner {
+  var settler = Settler {
     tree,
     outlook,
     spill: Spill.new(tree, outlook.has_files, draft.early()),
@@ -74,7 +74,7 @@ fn additions(tree: Tree, outlook: Outlook, draft: Draft) -> List<Addition> {
   var found = List<Addition>()
   for top in outlook.outermost_folders {
     is_shut = verdicts[tree.entries[top].parent].fate == :ignored
-    found.push(if is_shut { Addition {} } else { planner.addition_for(top) })
+    found.push(if is_shut { Addition {} } else { settler.addition_for(top) })
   }
 
   found
@@ -89,32 +89,32 @@ fn is_cheaper(a: Cost, b: Cost) -> Bool {
   a is some(low) and (b is none or b is some(high) and low < high)
 }
 
-// The cheapest way to settle what's in an open folder, after the lines around it have had some
-// effect.
-data Choice {
+// The lines for every name that an open folder gets, and what all that's in it then costs.
+data Wildcards {
   cost: Cost = none,
-  // The folder gets lines for any depth, and then lines for what's directly in it.
+  // The lines for any depth come first, and then those for what's directly in the folder.
   at_any_depth: EffectId = no_effect,
   directly: EffectId = no_effect,
 }
 
-type Choices = [Choice; effects.size]
+// The cheapest ones for a folder, after the lines around it have had each effect.
+type WildcardsByEffect = [Wildcards; effects.size]
 
 // How one entry is settled: the fate that it ends up with, and whether that takes a line of its
 // own.
 data Step { cost: Cost, fate: Fate, has_line: Bool }
 
-type Planner {
+type Settler {
   tree: read Tree,
   outlook: read Outlook,
   spill: Spill,
-  // Each entry's own fate by the earlier lines, and by the later ones if they match it.
+  // Each entry's own fate by the early lines, and by the ending if that matches it.
   now: List<Fate>,
   settled: List<Fate?>,
-  choices: Map<EntryId, Choices> = Map(),
+  wildcards: Map<EntryId, WildcardsByEffect> = Map(),
 }
 
-fn Planner.addition_for(edit self, top: EntryId) -> Addition {
+fn Settler.addition_for(edit self, top: EntryId) -> Addition {
   @choose_all(top)
 
   // Required exceptions may keep both the folder and one of its ignored files.
@@ -125,18 +125,18 @@ fn Planner.addition_for(edit self, top: EntryId) -> Addition {
   Addition { before: @rules(top) }
 }
 
-fn Planner.choose_all(edit self, top: EntryId) {
+fn Settler.choose_all(edit self, top: EntryId) {
   spilled = @spill.into(top)
   for id in reverse top..@tree.entries[top].end {
-    if @tree.entries[id].is_folder { @choices[id] = @choose_for(id, spilled) }
+    if @tree.entries[id].is_folder { @wildcards[id] = @wildcards_for(id, spilled) }
   }
 }
 
 // Fewer and narrower lines are tried first, so that they win a tie.
-fn Planner.choose_for(self, folder: EntryId, spilled: Spilled) -> Choices {
+fn Settler.wildcards_for(self, folder: EntryId, spilled: Spilled) -> WildcardsByEffect {
   now_direct = @spill.directly_in(folder, spilled)
   now_below = spilled.below()
-  var without_deep_lines = [Choice {}; effects.size]
+  var without_deep_lines = [Wildcards {}; effects.size]
   for below in 0..effects.size {
     for directly, effect in effects {
       direct = followed_by(below, directly)
@@ -150,7 +150,7 @@ fn Planner.choose_for(self, folder: EntryId, spilled: Spilled) -> Choices {
 
       cost = plus(effect.cost(), @cost_of_entries(folder, direct, below))
       if is_cheaper(cost, without_deep_lines[below].cost) {
-        without_deep_lines[below] = Choice { cost, directly }
+        without_deep_lines[below] = Wildcards { cost, directly }
       }
     }
   }
@@ -161,7 +161,7 @@ fn Planner.choose_for(self, folder: EntryId, spilled: Spilled) -> Choices {
       rest = without_deep_lines[followed_by(around, at_any_depth)]
       cost = plus(effect.cost(), rest.cost)
       if is_cheaper(cost, choices[around].cost) {
-        choices[around] = Choice { ..rest, cost, at_any_depth }
+        choices[around] = Wildcards { ..rest, cost, at_any_depth }
       }
     }
   }
@@ -169,7 +169,7 @@ fn Planner.choose_for(self, folder: EntryId, spilled: Spilled) -> Choices {
   choices
 }
 
-fn Planner.cost_of_entries(self, folder: EntryId, direct: EffectId, below: EffectId) -> Cost {
+fn Settler.cost_of_entries(self, folder: EntryId, direct: EffectId, below: EffectId) -> Cost {
   var cost = 0, id = folder + 1
   while id < @tree.entries[folder].end {
     cost += try @step_for(id, direct, below).cost
@@ -179,7 +179,7 @@ fn Planner.cost_of_entries(self, folder: EntryId, direct: EffectId, below: Effec
   cost
 }
 
-fn Planner.step_for(self, id: EntryId, direct: EffectId, below: EffectId) -> Step {
+fn Settler.step_for(self, id: EntryId, direct: EffectId, below: EffectId) -> Step {
   given = if @tree.entries[id].is_folder { effects[direct].folders } else { effects[direct].files }
   fate = @settled[id] else given else @now[id]
   as_it_is = Step { cost: @cost_with_fate(id, fate, below), fate, has_line: false }
@@ -199,14 +199,14 @@ fn Planner.step_for(self, id: EntryId, direct: EffectId, below: EffectId) -> Ste
 }
 
 // A folder that's open can still have all that's in it ignored.
-fn Planner.cost_with_fate(self, id: EntryId, fate: Fate, below: EffectId) -> Cost {
+fn Settler.cost_with_fate(self, id: EntryId, fate: Fate, below: EffectId) -> Cost {
   entry = @tree.entries[id]
-  if entry.is_folder and fate == :kept { return @choices[id][below].cost }
+  if entry.is_folder and fate == :kept { return @wildcards[id][below].cost }
   if fate == entry.wanted { 0 } else { none }
 }
 
-// Follows the choices from the top, in the order of the tree.
-fn Planner.rules(self, top: EntryId) -> List<Rule> {
+// Follows the chosen wildcards from the top, in the order of the tree.
+fn Settler.rules(self, top: EntryId) -> List<Rule> {
   // These are the effects directly in each open folder, and further below it.
   var inside = Map<EntryId, (EffectId, EffectId)>(), rules = List<Rule>(), id = top
   while id < @tree.entries[top].end {
@@ -220,7 +220,7 @@ fn Planner.rules(self, top: EntryId) -> List<Rule> {
       continue
     }
 
-    Choice { at_any_depth, directly, .. } = @choices[id][around]
+    Wildcards { at_any_depth, directly, .. } = @wildcards[id][around]
     pattern = Pattern { folder: id, is_any_depth: true, group: all_names }
     rules.append(effects[at_any_depth].rules(pattern))
     rules.append(effects[directly].rules(Pattern { ..pattern, is_any_depth: false }))
