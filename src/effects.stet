@@ -1,5 +1,6 @@
 // What the lines for one pattern can do to the files and folders that it matches, and their cost.
 
+import arrays
 import ./patterns { Pattern, Rule }
 import ./tree { Fate }
 
@@ -45,8 +46,24 @@ pub fn Effect.then(self, later: Effect) -> Effect {
   Effect { files: later.files else @files, folders: later.folders else @folders }
 }
 
-pub fn followed_by(earlier: EffectId, later: EffectId) -> EffectId {
-  effects.find(effects[earlier].then(effects[later])) else panic("every combination is listed")
+pub fn followed_by(earlier: EffectId, later: EffectId) -> EffectId { combined[earlier][later] }
+
+// The planner's innermost loop looks these up.
+const combined = arrays.map(effects, earlier => arrays.map(effects, later => {
+  EffectId(effects.find(earlier.then(later)) else panic("every combination is listed"))
+}))
+
+// Returns the effect whose lines cost the least together with what's left to do after them, and
+// that total. `cost_after` returns none for an effect that won't do. On a tie, the earlier effect
+// wins.
+pub inline fn cheapest_effect(cost_after: fn(EffectId) -> Int?) -> (EffectId, Int)? {
+  var cheapest: (EffectId, Int)? = none
+  for id, effect in effects {
+    cost = effect.cost() + (cost_after(id) else continue)
+    if not (cheapest is some((_, least)) and least <= cost) { cheapest = (id, cost) }
+  }
+
+  cheapest
 }
 
 // An exception costs slightly more than another line, so it's only used to shorten the list.

@@ -5,7 +5,7 @@
 // exceptions to them. What a region costs depends only on what the lines around it have done, so
 // that's worked out for each possibility, from the smallest regions up.
 
-import ./effects { EffectId, effects, followed_by, line_cost, no_effect }
+import ./effects { Effect, EffectId, cheapest_effect, effects, followed_by, line_cost, no_effect }
 import ./patterns { Rule, enclosing }
 import ./regions { Region, RegionId, Style, divide }
 import ./tree { EntryId, Fate, Tree }
@@ -93,17 +93,20 @@ fn Planner.choose_for_mixed(self, is_allowed: Bool, splits: [List<RegionId>]) ->
 
   var choices = without_lines
   for around in 0..effects.size {
-    for own_effect, effect in effects {
-      // A mixed region's pattern is never one entry's path.
-      if [effect.files, effect.folders].any(fate => @style.needs_whole_path(fate)) { continue }
+    (own_effect, cost) = cheapest_effect(effect => {
+      if @can_have(effect) { without_lines[followed_by(around, effect)].cost } else { none }
+    }) else panic("a region can always do without lines of its own")
 
-      rest = without_lines[followed_by(around, own_effect)]
-      cost = effect.cost() + rest.cost
-      if cost < choices[around].cost { choices[around] = Choice { ..rest, cost, own_effect } }
-    }
+    choices[around] = Choice { ..without_lines[followed_by(around, own_effect)], cost, own_effect }
   }
 
   choices
+}
+
+// A mixed region's pattern is never one entry's path.
+fn Planner.can_have(self, effect: EffectId) -> Bool {
+  Effect { files, folders } = effects[effect]
+  not (@style.needs_whole_path(files) or @style.needs_whole_path(folders))
 }
 
 // A region's own rules, and the regions that are left to settle after them.

@@ -5,7 +5,7 @@
 // planner, what a folder costs depends only on what the lines around it have done, so that's worked
 // out for each possibility, from the deepest folders up.
 
-import ./effects { Effect, EffectId, effects, followed_by, line_cost, no_effect }
+import ./effects { Effect, EffectId, cheapest_effect, effects, followed_by, line_cost, no_effect }
 import ./lines { Draft, Line, apply, are_true_to_text, own_fates, required_texts }
 import ./names { all_names }
 import ./outlook { Outlook }
@@ -132,41 +132,36 @@ fn Settler.choose_all(edit self, top: EntryId) {
   }
 }
 
-// Fewer and narrower lines are tried first, so that they win a tie.
 fn Settler.wildcards_for(self, folder: EntryId, spilled: Spilled) -> WildcardsByEffect {
+  without_deep_lines = @direct_wildcards_for(folder, spilled)
+  var found = [Wildcards {}; effects.size]
+  for around in 0..effects.size {
+    cheapest = cheapest_effect(effect => without_deep_lines[followed_by(around, effect)].cost)
+    (at_any_depth, cost) = cheapest else continue
+    directly = without_deep_lines[followed_by(around, at_any_depth)].directly
+    found[around] = Wildcards { cost, at_any_depth, directly }
+  }
+
+  found
+}
+
+// Returns the cheapest ones that have no lines for any depth.
+fn Settler.direct_wildcards_for(self, folder: EntryId, spilled: Spilled) -> WildcardsByEffect {
   now_direct = @spill.directly_in(folder, spilled)
   now_below = spilled.below()
-  var without_deep_lines = [Wildcards {}; effects.size]
+  var found = [Wildcards {}; effects.size]
   for below in 0..effects.size {
-    for directly, effect in effects {
-      direct = followed_by(below, directly)
-      if not @outlook.is_met(
-        folder,
-        now_direct.then(effects[direct]),
-        now_below.then(effects[below]),
-      ) {
-        continue
-      }
+    then_below = now_below.then(effects[below])
+    cheapest = cheapest_effect(effect => {
+      direct = followed_by(below, effect)
+      is_met = @outlook.is_met(folder, now_direct.then(effects[direct]), then_below)
+      if is_met { @cost_of_entries(folder, direct, below) } else { none }
+    })
 
-      cost = plus(effect.cost(), @cost_of_entries(folder, direct, below))
-      if is_cheaper(cost, without_deep_lines[below].cost) {
-        without_deep_lines[below] = Wildcards { cost, directly }
-      }
-    }
+    if cheapest is some((directly, cost)) { found[below] = Wildcards { cost, directly } }
   }
 
-  var choices = without_deep_lines
-  for around in 0..effects.size {
-    for at_any_depth, effect in effects {
-      rest = without_deep_lines[followed_by(around, at_any_depth)]
-      cost = plus(effect.cost(), rest.cost)
-      if is_cheaper(cost, choices[around].cost) {
-        choices[around] = Wildcards { ..rest, cost, at_any_depth }
-      }
-    }
-  }
-
-  choices
+  found
 }
 
 fn Settler.cost_of_entries(self, folder: EntryId, direct: EffectId, below: EffectId) -> Cost {
