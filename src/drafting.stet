@@ -6,9 +6,11 @@
 // 5. Corrections, for the other entries whose marks contradict the required lines.
 // 6. The same for the set folders with nothing to keep, each of which is named by itself.
 
+import ./corrections { corrections }
 import ./crossing { rules_for_shared_names }
 import ./setting_lines { padded_for_comparing, with_lines_for_settings }
-import ./lines { Draft, Line, are_true_to_text, own_fates, required_texts }
+import ./goals { already_emptied, covered_folders, goals }
+import ./lines { Draft, Line, are_true_to_text, lines_of, own_fates, required_texts }
 import ./outlook { Outlook }
 import ./patterns { Rule }
 import ./planner { plan }
@@ -164,66 +166,8 @@ fn draft(
   so_far = own_fates(tree, beginning)
   now = List.filled_by(settled.size, id => settled[id] else so_far[id] else :kept)
   may_open = folders_to_open(tree, outlook, folders, settled, now)
-  middle = plan_lines(tree, goals(tree, settled, may_open), now, style, sheltered)
+  middle = lines_of(tree, plan(tree, goals(tree, settled, may_open), now, style, sheltered))
   without_needless_lines(tree, outlook, ending.preceded_by(beginning + middle))
-}
-
-fn corrections(tree: Tree, outlook: Outlook, earlier: [Line]) -> List<Line> {
-  claim required_texts(result).is_empty() and are_true_to_text(tree, result)
-
-  // What the earlier lines don't match will be set right by the first two parts.
-  given = outlook.settled_fates(tree, earlier)
-  now = List.filled_by(given.size, id => given[id] else tree.entries[id].wanted)
-  unsettled = List<Fate?>.filled(now.size, none)
-  ids = goals(tree, unsettled, already_emptied(tree, now))
-
-  // Nothing follows these lines to undo what they do to later files.
-  sheltered = outlook.open_folders
-  plain = plan_lines(tree, ids, now, :narrow_rules, sheltered)
-  unmet = ids.filter(id => now[id] == :kept or tree.entries[id].wanted == :kept)
-  start = rules_for_shared_names(tree, unmet, :ignored, :narrow_rules, sheltered)
-  if start.is_empty() { return plain }
-
-  beginning = lines_of(tree, start)
-  so_far = own_fates(tree, beginning)
-  then = List.filled_by(now.size, id => so_far[id] else now[id])
-  shared = beginning + plan_lines(tree, ids, then, :narrow_rules, sheltered)
-  if shared.size < plain.size { shared } else { plain }
-}
-
-fn plan_lines(
-  tree: Tree,
-  ids: [EntryId],
-  now: [Fate],
-  style: Style,
-  sheltered: [EntryId],
-) -> List<Line> {
-  claim required_texts(result).is_empty() and are_true_to_text(tree, result)
-
-  lines_of(tree, plan(tree, ids, now, style, sheltered))
-}
-
-fn lines_of(tree: Tree, rules: [Rule]) -> List<Line> {
-  claim required_texts(result).is_empty() and are_true_to_text(tree, result)
-
-  rules.map(rule => Line.of_rule(tree, rule))
-}
-
-// Returns the entries that need their wanted fate, leaving out those that are already settled.
-// A folder of ignored files stands for all of them, unless it's opened. Then its own fate doesn't
-// matter, and what's in it has to be ignored.
-fn goals(tree: Tree, settled: [Fate?], may_open: [Bool]) -> List<EntryId> {
-  var found = List<EntryId>(), id = root + 1
-  while id < tree.entries.size {
-    entry = tree.entries[id]
-    is_opened = entry.wanted == :ignored and may_open[id]
-    if settled[id] is none and not is_opened { found.push(id) }
-
-    fate = settled[id] else (if is_opened { :kept } else { entry.wanted })
-    id = if fate == :ignored { entry.end } else { id + 1 }
-  }
-
-  found
 }
 
 // Says for each entry whether, if it's a folder of ignored files, to plan for what's in it instead.
@@ -241,20 +185,4 @@ fn folders_to_open(
 
   is_worth_it = has_better_names_inside(tree, outlook, settled)
   List.filled_by(settled.size, id => can_be_emptied[id] and is_worth_it[id])
-}
-
-// Says for each entry whether it's a folder that isn't excluded, and has no need to be.
-fn already_emptied(tree: Tree, fates: [Fate]) -> List<Bool> {
-  is_covered = covered_folders(tree, fates)
-  List.filled_by(fates.size, id => is_covered[id] and fates[id] == :kept)
-}
-
-// Says for each entry whether it's a folder whose files are all ignored even if it isn't excluded.
-fn covered_folders(tree: Tree, fates: [Fate]) -> List<Bool> {
-  var is_covered = tree.entries.map(entry => entry.is_folder)
-  for id in reverse root + 1..tree.entries.size {
-    if fates[id] == :kept and not is_covered[id] { is_covered[tree.entries[id].parent] = false }
-  }
-
-  is_covered
 }

@@ -21,6 +21,12 @@ pub fn Line.of_rule(tree: Tree, rule: Rule) -> Line {
   Line { text: rule.text(tree), fate: rule.fate, matches: rule.matches(tree), rule }
 }
 
+pub fn lines_of(tree: Tree, rules: [Rule]) -> List<Line> {
+  claim required_texts(result).is_empty() and are_true_to_text(tree, result)
+
+  rules.map(rule => Line.of_rule(tree, rule))
+}
+
 pub fn Line.is_required(self) -> Bool { @rule is none }
 
 // A list that has all but the settings' lines. Its ending is the required lines and those that

@@ -6,7 +6,7 @@
 // out for each possibility, from the deepest folders up.
 
 import ./effects { Effect, EffectId, cheapest_effect, effects, followed_by, line_cost, no_effect }
-import ./lines { Draft, Line, apply, are_true_to_text, own_fates, required_texts }
+import ./lines { Draft, Line, apply, are_true_to_text, lines_of, own_fates, required_texts }
 import ./names { all_names }
 import ./outlook { Outlook }
 import ./patterns { Pattern, Rule, exact_rule }
@@ -53,8 +53,8 @@ fn with_additions(tree: Tree, draft: Draft, added: [Addition]) -> List<Line> {
   claim required_texts(result) == required_texts(draft.lines)
   claim if are_true_to_text(tree, draft.lines) { are_true_to_text(tree, result) }
 
-  before = added.flat_map(addition => addition.before).map(rule => Line.of_rule(tree, rule))
-  after = added.flat_map(addition => addition.after).map(rule => Line.of_rule(tree, rule))
+  before = lines_of(tree, added.flat_map(addition => addition.before))
+  after = lines_of(tree, added.flat_map(addition => addition.after))
   draft.early() + before + draft.ending() + after
 }
 
