@@ -10,8 +10,8 @@ pub module
 
 part proofs/comments, proofs/decisions
 
+import ./src/choosing { choose_lines }
 import ./src/comments { comment_for, file_count, is_comment_for }
-import ./src/drafting { choose_lines }
 import ./src/escaping { is_whole_line }
 import ./src/lines { apply, are_true_to_text, is_as_in_git, required_texts }
 import ./src/outlook { Outlook }
