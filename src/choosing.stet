@@ -7,7 +7,7 @@
 // 6. The same for the set folders with nothing to keep, each of which is named by itself.
 
 import ./contest { best_draft }
-import ./corrections { corrections }
+import ./corrections { with_corrections }
 import ./lines { Draft, Line, are_true_to_text, required_texts }
 import ./outlook { Outlook }
 import ./reopening { reopening_lines }
@@ -18,7 +18,7 @@ pub fn choose_lines(tree: Tree, outlook: Outlook, required: [Line]) -> List<Line
   claim required_texts(result) == required_texts(required)
   claim if are_true_to_text(tree, required) { are_true_to_text(tree, result) }
 
-  reopened = required + reopening_lines(tree, required)
-  ending = Draft.of_ending(reopened + corrections(tree, outlook, reopened))
+  reopened = Draft.of_ending(required + reopening_lines(tree, required))
+  ending = with_corrections(tree, outlook, reopened)
   with_lines_for_settings(tree, outlook, best_draft(tree, outlook, ending))
 }

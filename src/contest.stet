@@ -1,8 +1,8 @@
 // No one way of planning is best for every tree, so this makes drafts in several ways and keeps the
 // shortest. On a tie, the one that was made first wins.
 
-import ./drafting { Approach, Drafter, can_end_with }
-import ./lines { Draft, Line, lines_of }
+import ./drafting { Approach, Drafter }
+import ./lines { Draft, Line, can_end_with, lines_of }
 import ./outlook { Outlook }
 import ./patterns { Rule }
 import ./setting_lines { padded_for_comparing }

@@ -1,31 +1,32 @@
-// Writes the lines that overrule the required ones, where those contradict a mark.
+// Adds the lines that overrule the required ones, where those contradict a mark.
 
-import ./crossing { rules_for_shared_names }
+import ./crossing { SharedNames }
 import ./goals { already_emptied, goals }
-import ./lines { Line, are_true_to_text, lines_of, own_fates, required_texts }
+import ./lines { Draft, can_end_with, lines_of, own_fates }
 import ./outlook { Outlook }
 import ./planner { plan }
 import ./tree { Fate, Tree }
 
-pub fn corrections(tree: Tree, outlook: Outlook, earlier: [Line]) -> List<Line> {
-  claim required_texts(result).is_empty() and are_true_to_text(tree, result)
+pub fn with_corrections(tree: Tree, outlook: Outlook, ending: Draft) -> Draft {
+  claim can_end_with(tree, result.lines, ending.lines)
 
-  // What the earlier lines don't match will be set right by those that come before them.
-  given = outlook.settled_fates(tree, earlier)
+  // What the ending doesn't match will be set right by the lines that go before it.
+  given = outlook.settled_fates(tree, ending.lines)
   now = List.filled_by(given.size, id => given[id] else tree.entries[id].wanted)
   unsettled = List<Fate?>.filled(now.size, none)
   ids = goals(tree, unsettled, already_emptied(tree, now))
 
   // Nothing follows these lines to undo what they do to later files.
-  sheltered = outlook.open_folders
-  plain = lines_of(tree, plan(tree, ids, now, :narrow_rules, sheltered))
+  sheltered = outlook.open_folders[..]
+  plain = ending.followed_by(lines_of(tree, plan(tree, ids, now, :narrow_rules, sheltered)))
   unmet = ids.filter(id => now[id] == :kept or tree.entries[id].wanted == :kept)
-  start = rules_for_shared_names(tree, unmet, :ignored, :narrow_rules, sheltered)
-  if start.is_empty() { return plain }
+  names = SharedNames { tree, goals: unmet, style: :narrow_rules, sheltered }
+  shorter = names.shorten(:ignored, ending, plain, rules => {
+    named = lines_of(tree, rules)
+    so_far = own_fates(tree, named)
+    then = List.filled_by(now.size, id => so_far[id] else now[id])
+    ending.followed_by(named + lines_of(tree, plan(tree, ids, then, :narrow_rules, sheltered)))
+  })
 
-  beginning = lines_of(tree, start)
-  so_far = own_fates(tree, beginning)
-  then = List.filled_by(now.size, id => so_far[id] else now[id])
-  shared = beginning + lines_of(tree, plan(tree, ids, then, :narrow_rules, sheltered))
-  if shared.size < plain.size { shared } else { plain }
+  shorter else plain
 }

@@ -2,6 +2,7 @@
 // `folder.jpg` and `*.min.js`. The planner splits an extension either by folder or by name, so by
 // itself it can't put one of those beside `/scans/*.jpg`.
 
+import ./lines { Draft }
 import ./patterns { Rule }
 import ./planner { plan }
 import ./regions { Style }
@@ -10,17 +11,30 @@ import ./tree { EntryId, Fate, Tree, root }
 // A price is some part of a line, and this is a whole one.
 const one_line = 1 << 32
 
+// Where to look for shared names, and what their rules may be like. The goals have to be in order.
+pub data SharedNames { tree: read Tree, goals: List<EntryId>, style: Style, sheltered: [EntryId] }
+
+// `plain` is a draft that was made by adding to `base`. This has `redo` make it again, around the
+// lines for the shared names with one fate, and returns the new draft if it's shorter.
+pub inline fn SharedNames.shorten(
+  self,
+  fate: Fate,
+  base: Draft,
+  plain: Draft,
+  redo: fn([Rule]) -> Draft,
+) -> Draft? {
+  rules = @rules(fate)
+  if rules.is_empty() or base.lines.size + rules.size >= plain.lines.size { return none }
+
+  redone = redo(rules)
+  if redone.lines.size < plain.lines.size { redone } else { none }
+}
+
 // Returns rules that give this fate to the goals with some name or double extension, wherever that
 // takes at most half the lines of going by their folders. Smaller gains turn up by chance in any
 // large tree, and aren't worth more drafts. Each goal that the rules match gets its wanted fate.
-// The goals have to be in order.
-pub fn rules_for_shared_names(
-  tree: Tree,
-  goals: [EntryId],
-  fate: Fate,
-  style: Style,
-  sheltered: [EntryId],
-) -> List<Rule> {
+fn SharedNames.rules(self, fate: Fate) -> List<Rule> {
+  SharedNames { tree, goals, style, sheltered } = self
   now = List.filled(tree.entries.size, if fate == :kept { Fate.ignored } else { Fate.kept })
   lineages = tree.names.lineages[..]
   var rules = List<Rule>()

@@ -1,8 +1,8 @@
 // Makes one draft, by planning the early lines that have to go before an ending.
 
-import ./crossing { rules_for_shared_names }
+import ./crossing { SharedNames }
 import ./goals { already_emptied, covered_folders, goals }
-import ./lines { Draft, Line, are_true_to_text, lines_of, own_fates, required_texts }
+import ./lines { Draft, Line, are_true_to_text, can_end_with, lines_of, own_fates, required_texts }
 import ./outlook { Outlook }
 import ./planner { plan }
 import ./pruning { without_needless_lines }
@@ -55,16 +55,14 @@ pub fn Drafter.with_shared_names(self, approach: Approach, plain: Draft, fate: F
   claim if result is some(shorter) { can_end_with(@tree, shorter.lines, @ending.lines) }
 
   unsettled = @tree.ids_where(id => id != root and @settled[id] is none)
-  rules = rules_for_shared_names(@tree, unsettled, fate, :any_rule, @sheltered)
-  if rules.is_empty() or rules.size + @ending.lines.size >= plain.lines.size { return none }
-
-  named = lines_of(@tree, rules)
-  found = match fate {
-    :ignored => @draft(approach, named)
-    :kept => Drafter.new(@tree, @outlook, @ending.preceded_by(named), @sheltered).draft(approach)
-  }
-
-  if found.lines.size < plain.lines.size { found } else { none }
+  names = SharedNames { tree: @tree, goals: unsettled, style: :any_rule, sheltered: @sheltered }
+  names.shorten(fate, @ending, plain, rules => {
+    named = lines_of(@tree, rules)
+    match fate {
+      :ignored => @draft(approach, named)
+      :kept => Drafter.new(@tree, @outlook, @ending.preceded_by(named), @sheltered).draft(approach)
+    }
+  })
 }
 
 // Says for each entry whether, if it's a folder of ignored files, to plan for what's in it instead.
@@ -76,10 +74,4 @@ fn Drafter.folders_to_open(self, folders: Folders, now: [Fate]) -> List<Bool> {
 
   is_worth_it = has_better_names_inside(@tree, @outlook, @settled)
   List.filled_by(@settled.size, id => can_be_emptied[id] and is_worth_it[id])
-}
-
-// Whether a draft has just the ending's required lines, and is as true to its text.
-pub spec fn can_end_with(tree: Tree, lines: [Line], ending: [Line]) -> Bool {
-  required_texts(lines) == required_texts(ending)
-    and (are_true_to_text(tree, lines) or not are_true_to_text(tree, ending))
 }

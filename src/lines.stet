@@ -44,6 +44,11 @@ pub fn Draft.preceded_by(self, take first: List<Line>) -> Draft {
   Draft { lines: first + @lines, early_count }
 }
 
+// Returns the draft with some more lines at the end of its ending.
+pub fn Draft.followed_by(self, take last: List<Line>) -> Draft {
+  Draft { lines: @lines + last, early_count: @early_count }
+}
+
 // Whether what's recorded of a line is what its text says. For a line that must stay, that leaves
 // out which entries it matches.
 pub spec fn is_true_to_text(tree: Tree, line: Line) -> Bool {
@@ -70,6 +75,12 @@ pub spec fn are_true_to_text(tree: Tree, lines: [Line]) -> Bool {
 // The texts of the lines that must stay.
 pub spec fn required_texts(lines: [Line]) -> [Text] {
   lines.filter(line => line.rule is none).map(line => line.text)
+}
+
+// Whether a draft has just the ending's required lines, and is as true to its text.
+pub spec fn can_end_with(tree: Tree, lines: [Line], ending: [Line]) -> Bool {
+  required_texts(lines) == required_texts(ending)
+    and (are_true_to_text(tree, lines) or not are_true_to_text(tree, ending))
 }
 
 // What becomes of an entry, and why.
