@@ -2,24 +2,26 @@
 // may have a line for each of many thousands of files, so trying each on all takes minutes.
 
 import ./escaping { plain_start }
+import ./syntax { Syntax }
 import ./tree { EntryId, Tree, root }
 
 // What the path and the name of an entry start with, if a pattern matches it.
 pub data Start { path: Text, name: Text }
 
 pub fn Start.of(line: Str) -> Start {
-  pattern = bare_pattern(line)
-  (_, some(name)) = pattern.cut_last('/')
-    else return Start { path: "", name: plain_start(pattern).0 }
+  Syntax { pattern, folders, name, is_for_folders, .. } = Syntax.of(line)
+
+  // An escaped space at the end of the line is no part of a start. That only matters because lines
+  // with one start hide each other's matches, which `already_fenced` goes by.
+  last_space = if is_for_folders { "" } else { " " }
+  name_start = plain_start(name.trim_suffix(last_space)).0
+  if folders is none { return Start { path: "", name: name_start } }
 
   // After a bracket, the last slash may be part of a set.
-  (path, rest) = plain_start(pattern.trim_prefix("/"))
-  has_set = rest.cut_last('/') is (folders, some(_)) and folders.has('[')
-  Start { path, name: if has_set { "" } else { plain_start(name).0 } }
+  (path, rest) = plain_start(pattern.trim_suffix(last_space).trim_prefix("/"))
+  has_set = rest.cut_last('/') is (above, some(_)) and above.has('[')
+  Start { path, name: if has_set { "" } else { name_start } }
 }
-
-// Leaves out the mark of an exception, the mark of a line for folders, and trailing spaces.
-pub fn bare_pattern(line: Str) -> Str { line.trim_prefix("!").trim_end_chars(" ").trim_suffix("/") }
 
 // All the entries but the top folder, sorted in two ways.
 pub type Index { tree: read Tree, by_path: List<EntryId>, by_name: List<EntryId> }

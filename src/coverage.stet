@@ -5,12 +5,13 @@
 
 import glob
 
-import ./candidates { Index, Start, bare_pattern }
+import ./candidates { Index, Start }
 import ./escaping { unescape }
 import ./lines { Line }
 import ./patterns { Pattern }
 import ./recognizing { Recognizer }
-import ./tree { EntryId, Fate, Tree, root }
+import ./syntax { Syntax }
+import ./tree { EntryId, Tree, root }
 
 // What the lines do to one folder's new files, or to its new folders.
 pub data Coverage {
@@ -27,11 +28,11 @@ pub fn Coverage.ignores_all(self) -> Bool { @is_whole and not @may_keep }
 // Returns each folder's coverage, by its EntryId, for new folders or else for new files.
 pub fn coverage(tree: Tree, required: [Line], is_folder: Bool) -> List<Coverage> {
   var found = List.filled(tree.entries.size, Coverage {})
-  parsed = List.filled_by(required.size, position => Parts.of(required, position))
-  relevant = parsed.filter(parts => {
-    not parts.name.is_empty()
-      and (is_folder or not parts.is_for_folders)
-      and (parts.is_for_every_name() or parts.fate == :kept)
+  all = List.filled_by(required.size, position => Placed.of(required, position))
+  relevant = all.filter(line => {
+    not line.syntax.name.is_empty()
+      and (is_folder or not line.syntax.is_for_folders)
+      and (line.syntax.is_for_every_name() or line.syntax.fate == :kept)
   })
 
   if relevant.is_empty() { return found }
@@ -40,8 +41,8 @@ pub fn coverage(tree: Tree, required: [Line], is_folder: Bool) -> List<Coverage>
   recognizer = Recognizer.new(tree)
   taken = taken_paths(tree, is_folder)
   var last = List<Size>.filled(tree.entries.size, 0)
-  for place, lines in relevant.group_by(parts => parts.place) {
-    for_every_name = lines.last_where(parts => parts.is_for_every_name())
+  for place, lines in relevant.group_by(line => line.place) {
+    for_every_name = lines.last_where(line => line.syntax.is_for_every_name())
     folders = match recognizer.read(place) {
       :rule(rule) => folders_for(tree, rule.pattern)
       :matches_nothing => []
@@ -54,13 +55,13 @@ pub fn coverage(tree: Tree, required: [Line], is_folder: Bool) -> List<Coverage>
         if is_any_depth(place) { found[folder].is_whole_below = true }
       }
 
-      latest = lines.last_where(parts => {
-        not (parts.plain_name() is some(name) and taken.has(path_in(tree, folder, name)))
+      latest = lines.last_where(line => {
+        not (line.plain_name() is some(name) and taken.has(path_in(tree, folder, name)))
       })
 
-      if latest is some(parts) and parts.position >= last[folder] {
-        last[folder] = parts.position
-        found[folder].may_keep = parts.fate == :kept
+      if latest is some(line) and line.position >= last[folder] {
+        last[folder] = line.position
+        found[folder].may_keep = line.syntax.fate == :kept
       }
     }
   }
@@ -68,46 +69,47 @@ pub fn coverage(tree: Tree, required: [Line], is_folder: Bool) -> List<Coverage>
   found
 }
 
-// A required line, taken apart.
-data Parts {
+// A required line, with its position and the folders that it applies in.
+data Placed {
   position: Size,
-  fate: Fate,
-  is_for_folders: Bool,
-  // A pattern for every name in the folders that the line applies in, as `/a/*` is for `!a/*.c`.
+  syntax: Syntax,
+  // A pattern for every name in those folders, as `/a/*` is for `!a/*.c`.
   place: Text,
-  name: Str,
 }
 
-fn Parts.of(required: [Line], position: Size) -> Parts {
-  line = required[position]
-  pattern = if line.text.starts_with("#") { "" } else { bare_pattern(line.text) }
-  is_for_folders = line.text.trim_end_chars(" ").ends_with("/")
-  anywhere = Parts { position, fate: line.fate, is_for_folders, place: "/**", name: pattern }
-  (folders, some(name)) = pattern.cut_last('/') else return anywhere
+fn Placed.of(required: [Line], position: Size) -> Placed {
+  syntax = Syntax.of(required[position].text)
+  Syntax { pattern, name, .. } = syntax
+  folders = syntax.folders else return Placed { position, syntax, place: "/**" }
 
-  // The last slash may be part of a set.
-  if folders.has('[') and name.has(']') and unescape(folders) is none { return anywhere }
+  // The last slash may be part of a set, and then the whole pattern is a name.
+  if folders.has('[') and name.has(']') and unescape(folders) is none {
+    return Placed {
+      position,
+      syntax: Syntax { ..syntax, folders: none, name: pattern },
+      place: "/**",
+    }
+  }
 
   start = if pattern.starts_with("/") { "" } else { "/" }
-  Parts {
-    ..anywhere,
+  Placed {
+    position,
+    syntax,
     place: "{start}{folders}/{if is_double_star(name) { "**" } else { "*" }}",
-    name,
   }
 }
 
-fn Parts.is_for_every_name(self) -> Bool { is_stars(@name) }
-
 // Returns the one name that the line is for, or none if it may be for others.
-fn Parts.plain_name(self) -> Text? {
-  if @name.has('/') { return none }
+fn Placed.plain_name(self) -> Text? {
+  name = @syntax.name
+  if name.has('/') { return none }
 
-  // An escaped space at the end was trimmed with the others.
-  unescape(@name) else unescape("{@name} ")
+  // A name that ends in a lone backslash matches nothing, so any answer is safe for it. It's given
+  // the name that it would have if that backslash escaped a space.
+  unescape(name) else unescape("{name} ")
 }
 
-fn is_stars(name: Str) -> Bool { not name.is_empty() and name.bytes.all(byte => byte == '*') }
-fn is_double_star(name: Str) -> Bool { name.size >= 2 and is_stars(name) }
+fn is_double_star(name: Str) -> Bool { name.size >= 2 and name.trim_chars("*").is_empty() }
 
 fn is_any_depth(place: Str) -> Bool {
   place.trim_suffix("/*").cut_last('/').1 is some(name) and is_double_star(name)

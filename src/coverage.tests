@@ -63,3 +63,10 @@ test "a folder is found even if its name is a space" {
   expect coverage(tree, required_lines(tree, ["/a/ /*", "!/a/ /b"]), true)[2]
     == Coverage { is_whole: true, may_keep: true }
 }
+
+test "an exception's name is taken if it ends in an escaped space, or in a lone backslash" {
+  files = [File { path: "a ", fate: :kept }]
+  tree = Tree.new(files)
+  expect not coverage(tree, required_lines(tree, [each(`!a\ `, `!a\`)]), false)[root].may_keep
+  expect coverage(tree, required_lines(tree, ["!a "]), false)[root].may_keep
+}

@@ -1,15 +1,16 @@
 // Reads a line of the kinds that the package writes back into a rule, whose matches can be looked
 // up. So a saved list goes back in without any of its lines being tried on an entry.
 
-import ./candidates { bare_pattern }
 import ./escaping { unescape }
 import ./names { GroupId, NamePattern, is_extension }
 import ./patterns { Pattern, Rule }
+import ./syntax { Syntax }
 import ./tree { EntryId, Tree, root }
 
 pub type Recognized =
   | rule(Rule)
-  // It's of such a kind, but the tree doesn't have its folder, name or extension.
+  // It's a comment or blank, or it's of such a kind but the tree doesn't have its folder, name or
+  // extension.
   | matches_nothing
   | other_kind
 
@@ -33,15 +34,11 @@ pub fn Recognizer.new(tree: Tree) -> Recognizer {
 }
 
 pub fn Recognizer.read(self, line: Str) -> Recognized {
-  bare = bare_pattern(line) + if ends_with_escaped_space(line) { " " } else { "" }
-  if line.starts_with("#") or (bare.has('/') and not bare.starts_with("/")) { return :other_kind }
+  Syntax { fate, is_for_folders, pattern, folders, name, .. } = Syntax.of(line)
+  if pattern.is_empty() { return :matches_nothing }
+  if folders is not none and not pattern.starts_with("/") { return :other_kind }
 
-  (place, name) = if bare.cut_last('/') is (above, some(last)) {
-    ("{above}/", last)
-  } else {
-    ("/**/", bare[..])
-  }
-
+  place = "{folders else "/**"}/"
   is_deep = place.ends_with("/**/")
   path = unescape(if is_deep { place.trim_suffix("**/") } else { place }) else return :other_kind
   group = if name is "*" | "**" {
@@ -60,14 +57,7 @@ pub fn Recognizer.read(self, line: Str) -> Recognized {
       is_any_depth: is_deep or name == "**",
       group: group else return :matches_nothing,
     },
-    fate: if line.starts_with("!") { :kept } else { :ignored },
-    is_for_folders: line.trim_end_chars(" ").ends_with("/"),
+    fate,
+    is_for_folders,
   })
-}
-
-// Any spaces after that one don't count.
-fn ends_with_escaped_space(line: Str) -> Bool {
-  trimmed = line.trim_end_chars(" ")
-  backslash_count = trimmed.size - trimmed.trim_end_chars(`\`).size
-  trimmed.size < line.size and backslash_count % 2 == 1
 }

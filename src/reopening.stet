@@ -7,6 +7,7 @@
 import ./lines { Line, apply, are_true_to_text, required_texts }
 import ./names { all_names }
 import ./patterns { Pattern, Rule, exact_rule }
+import ./syntax { Syntax }
 import ./tree { EntryId, Tree, root }
 
 // These have to follow the required lines, whose own exceptions would get through a fence.
@@ -40,11 +41,17 @@ fn folders_to_reopen(tree: Tree, required: [Line]) -> List<Bool> {
 
 // Says for each entry whether it's a folder in which a required line such as `out/**` ignores every
 // name, with no exception after it. A last name of just stars matches all of a folder or none.
+//
+// src/coverage.stet asks nearly this for the settings, but its answers differ and can't be used
+// here. It takes more spellings for every name, as src/syntax.stet says. It lets an exception pass
+// if no new name could match it, where any exception stops this search. And it works from the
+// lines' text, where this goes by today's matches, so it misses a line whose matches a later one
+// has taken.
 fn already_fenced(tree: Tree, required: [Line]) -> List<Bool> {
   var has_fence = List.filled(tree.entries.size, false)
   for line in reverse required {
     if line.fate == :kept { break }
-    if (line.text.cut_last('/').1 else line.text) is not ("*" | "**") { continue }
+    if not Syntax.of(line.text).can_be_fence() { continue }
     for id in line.matches { has_fence[tree.entries[id].parent] = true }
   }
 

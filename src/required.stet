@@ -2,11 +2,12 @@
 
 import glob
 
-import ./candidates { Index, Start, bare_pattern }
+import ./candidates { Index, Start }
 import ./escaping { byte_order_mark, is_whole_line }
 import ./lines { Line, are_true_to_text, required_texts }
 import ./patterns { Rule }
 import ./recognizing { Recognizer }
+import ./syntax { Syntax }
 import ./tree { EntryId, Tree, root }
 
 // The characters that don't just stand for themselves in a pattern.
@@ -51,10 +52,7 @@ pub fn required_lines(tree: Tree, patterns: [Str]) -> List<Line> fails BadPatter
     if has_odd_space and has_ambiguous_space(pattern) { fail BadPattern.ambiguous_space(pattern) }
   }
 
-  var lines = patterns.map(text => {
-    Line { text, fate: if text.starts_with("!") { :kept } else { :ignored }, matches: [] }
-  })
-
+  var lines = patterns.map(text => Line { text, fate: Syntax.of(text).fate, matches: [] })
   recognizer = Recognizer.new(tree)
   var seen = Set<Rule>(), others = List<Size>()
   for at, pattern in reverse patterns {
@@ -123,10 +121,10 @@ fn is_one_line(pattern: Str) -> Bool {
 fn has_ambiguous_stars(line: Str) -> Bool {
   claim if result { has_stray_stars(line) }
 
-  if line.starts_with("#") { return false }
+  pattern = Syntax.of(line).pattern
+  if pattern.is_empty() { return false }
   if line.contains(`**\/`) { return true }
 
-  pattern = bare_pattern(line)
   first_special = pattern.bytes.find_in(special) else return false
   before = pattern[..first_special]
   after = (pattern[first_special..].strip_prefix("**") else return false).trim_start_chars("*")
@@ -138,9 +136,7 @@ fn has_ambiguous_stars(line: Str) -> Bool {
 
 // By git's manual, `[:space:]` has the vertical tab and the form feed. Git 2.39 leaves them out,
 // which only matters if a name has one.
-fn has_ambiguous_space(line: Str) -> Bool {
-  not line.starts_with("#") and line.contains("[:space:]")
-}
+fn has_ambiguous_space(line: Str) -> Bool { Syntax.of(line).pattern.contains("[:space:]") }
 
 // Returns the entries that any of the patterns match, and then the others.
 fn partition(tree: Tree, patterns: [Str], ids: [EntryId]) -> (List<EntryId>, List<EntryId>) {

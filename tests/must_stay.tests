@@ -83,6 +83,12 @@ test "nor if it has three stars, or a space at its end" {
     == [pattern, "!/out/x/", "/out/x/*", "!/out/x/keep"]
 }
 
+test "nor if a later line that starts the same way matches all that's in the folder today" {
+  files = [File { path: "out/ /keep", fate: :kept }, File { path: "out/ /b", fate: :ignored }]
+  expect not build(files, ["out/", "out/*"]).text.lines().has("/out/*")
+  expect build(files, ["out/", "out/*", each("out/?", `out/\ `)]).text.lines().has("/out/*")
+}
+
 test "a large folder of kept files takes one line" {
   music = List.filled_by(5000, n => "+Music/album{n % 50}/{n}.mp3").join(" ")
   files = "+Documents/tax.pdf {music} -Videos/film.mkv"
