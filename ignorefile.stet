@@ -68,24 +68,7 @@ pub fn build(files: [File], must_stay: [Str] = [], with_comments: Bool = false) 
   // A list that isn't a tree is refused. A tree is only refused for an unusual pattern.
   claim (fails BadTree) == not is_tree(files)
   claim if is_tree(files) and must_stay.all(pattern => is_ordinary(pattern)) { succeeds }
-
-  // This one holds because the call checks it, and would panic.
-  claim if succeeds { agrees(files, result.decisions) }
-
-  // The text is just the lines, and each decision is what git makes of them.
-  claim if succeeds { is_made_of(result.text, result.lines) }
-  claim if succeeds {
-    every decided in result.decisions { follows_from(result.lines, decided) }
-  }
-
-  // The patterns that must stay are all there, unchanged and in order.
-  claim if succeeds {
-    result.lines.filter(line => line.is_required).map(line => line.text) == must_stay
-  }
-
-  // No comment is added unless it's asked for, and then each broad line gets a true one.
-  claim if succeeds and not with_comments { not result.lines.any(line => is_added_comment(line)) }
-  claim if succeeds and with_comments { has_true_comments(result.lines, result.decisions) }
+  claim if succeeds { is_right(files, must_stay, with_comments, result) }
 
   build_for(files, Tree.new(files), Map(), must_stay, with_comments)
 }
@@ -111,10 +94,7 @@ pub fn build_with_settings(
     succeeds
   }
 
-  // Whatever is set, the result is all that `build` claims of its own.
-  claim if succeeds { is_right(files, must_stay, result) }
-  claim if succeeds and not with_comments { not result.lines.any(line => is_added_comment(line)) }
-  claim if succeeds and with_comments { has_true_comments(result.lines, result.decisions) }
+  claim if succeeds { is_right(files, must_stay, with_comments, result) }
 
   today = Tree.new(files)
   set = by_folder(files, later_files)
@@ -140,9 +120,7 @@ fn build_for(
   }
 
   claim if must_stay.all(pattern => is_ordinary(pattern)) { succeeds }
-  claim if succeeds { is_right(files, must_stay, result) }
-  claim if succeeds and not with_comments { not result.lines.any(line => is_added_comment(line)) }
-  claim if succeeds and with_comments { has_true_comments(result.lines, result.decisions) }
+  claim if succeeds { is_right(files, must_stay, with_comments, result) }
 
   must_stay_lines = required_lines(marked, must_stay)
   outlook = Outlook.new(edit marked, set, must_stay_lines)
@@ -273,11 +251,21 @@ fn agrees(files: [File], decisions: [Decision]) -> Bool {
   }
 }
 
-spec fn is_right(files: [File], must_stay: [Str], built: IgnoreFile) -> Bool {
+// What both calls promise of their result, whatever is set.
+spec fn is_right(files: [File], must_stay: [Str], with_comments: Bool, built: IgnoreFile) -> Bool {
+  // Each file gets its mark. This one holds because the call checks it, and would panic.
   agrees(files, built.decisions)
+    // The text is just the lines, and each decision is what git makes of them.
     and is_made_of(built.text, built.lines)
     and (every decided in built.decisions { follows_from(built.lines, decided) })
+    // The patterns that must stay are all there, unchanged and in order.
     and built.lines.filter(line => line.is_required).map(line => line.text) == must_stay
+    // No comment is added unless it's asked for, and then each broad line gets a true one.
+    and if with_comments {
+      has_true_comments(built.lines, built.decisions)
+    } else {
+      not built.lines.any(line => is_added_comment(line))
+    }
 }
 
 // Whether git would split the text into these lines, with these numbers, and each added line is a
