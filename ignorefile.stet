@@ -8,17 +8,14 @@
 
 pub module
 
-part proofs/comments, proofs/decisions
+part src/building, src/commenting, proofs/comments, proofs/decisions
 
-import ./src/choosing { choose_lines }
-import ./src/comments { comment_for, file_count, is_comment_for }
+import ./src/comments { file_count, is_comment_for }
 import ./src/escaping { is_whole_line }
-import ./src/lines { apply, are_true_to_text, is_as_in_git, required_texts }
-import ./src/outlook { Outlook }
 import ./src/reading { reading }
-import ./src/required { is_ordinary, required_lines }
+import ./src/required { is_ordinary }
 import ./src/settings { are_valid, by_folder, placeholders }
-import ./src/tree { Tree, is_linked, is_tree, root }
+import ./src/tree { Tree, is_tree }
 
 pub type Fate = tree.Fate
 pub type File = tree.File
@@ -108,149 +105,6 @@ pub fn build_with_settings(
   build_for(files, marked, set, must_stay, with_comments)
 }
 
-fn build_for(
-  files: [File],
-  take marked: Tree,
-  set: Map<Str, Fate>,
-  must_stay: [Str],
-  with_comments: Bool,
-) -> IgnoreFile fails BadPattern {
-  proved require every id in marked.file_ids {
-    root < id < marked.entries.size and not marked.entries[id].is_folder
-  }
-
-  claim if must_stay.all(pattern => is_ordinary(pattern)) { succeeds }
-  claim if succeeds { is_right(files, must_stay, with_comments, result) }
-
-  must_stay_lines = required_lines(marked, must_stay)
-  outlook = Outlook.new(edit marked, set, must_stay_lines)
-  plain = describe(marked, choose_lines(marked, outlook, must_stay_lines))
-  built = if with_comments { commented(plain) } else { plain }
-
-  // A wrong ignore file could leave a file out of a backup unnoticed, so a crash is better.
-  if not agrees(files, built.decisions) { panic("the chosen lines don't give the marked fates") }
-
-  built
-}
-
-fn describe(marked: Tree, chosen: [lines.Line]) -> IgnoreFile {
-  proved require are_true_to_text(marked, chosen)
-  proved require every id in marked.file_ids {
-    root < id < marked.entries.size and not marked.entries[id].is_folder
-  }
-
-  claim is_made_of(result.text, result.lines)
-  claim every decided in result.decisions { follows_from(result.lines, decided) }
-  claim result.lines.filter(line => line.is_required).map(line => line.text)
-      == required_texts(chosen) by {
-    same_required(chosen, result.lines)
-  }
-
-  claim not result.lines.any(line => is_added_comment(line))
-  claim every decided in result.decisions { not decided.path.has(0) }
-
-  verdicts = apply(marked, chosen)
-  ended = chosen.map(line => "{line.text}\n")
-  built = IgnoreFile {
-    text: ended.join(""),
-    lines: List.filled_by(chosen.size, at => {
-      Line { number: at + 1, text: chosen[at].text, is_required: chosen[at].is_required() }
-    }),
-    decisions: marked.file_ids.map(id => decision(marked, id, verdicts[id])),
-  }
-
-  proof text_is_lines(marked, chosen, built.lines, ended)
-  prove every at, id in marked.file_ids { follows_from(built.lines, built.decisions[at]) } by {
-    verdict_follows(marked, chosen, built.lines, verdicts, id)
-  }
-
-  built
-}
-
-fn decision(marked: Tree, id: tree.EntryId, verdict: lines.Verdict) -> Decision {
-  Decision {
-    path: marked.entries[id].path,
-    fate: verdict.fate,
-    line_number: verdict.line.map(position => position + 1),
-    excluded_folder: if verdict.matched == id {
-      none
-    } else {
-      marked.entries[verdict.matched].path
-    },
-  }
-}
-
-// Puts a comment above each broad line of the package's own, and numbers the lines again.
-fn commented(plain: IgnoreFile) -> IgnoreFile {
-  proved require is_made_of(plain.text, plain.lines)
-  proved require not plain.lines.any(line => is_added_comment(line))
-  proved require every decided in plain.decisions {
-    follows_from(plain.lines, decided) and not decided.path.has(0)
-  }
-
-  claim is_made_of(result.text, result.lines)
-  claim every decided in result.decisions { follows_from(result.lines, decided) }
-  claim result.lines.filter(line => line.is_required).map(line => line.text)
-    == plain.lines.filter(line => line.is_required).map(line => line.text)
-  claim has_true_comments(result.lines, result.decisions)
-
-  paths = paths_by_line(plain)
-  var numbered = List<Line>(), new_numbers = List<Int>()
-  for at, line in plain.lines {
-    invariant new_numbers.size == at and is_spread_out(plain.lines, numbered, new_numbers)
-    invariant are_placed(plain, numbered, new_numbers)
-    invariant numbered.filter(done => done.is_required).map(done => done.text)
-      == plain.lines[..at].filter(done => done.is_required).map(done => done.text)
-
-    if not line.is_required and comment_for(paths[at]) is some(text) {
-      numbered.push(Line { number: numbered.size + 1, text, is_required: false })
-    }
-
-    numbered.push(Line { ..line, number: numbered.size + 1 })
-    new_numbers.push(numbered.size)
-  }
-
-  ended = numbered.map(line => "{line.text}\n")
-  built = IgnoreFile {
-    text: ended.join(""),
-    lines: numbered,
-    decisions: plain.decisions.map(before => {
-      Decision { ..before, line_number: before.line_number.map(number => new_numbers[number - 1]) }
-    }),
-  }
-
-  proof lines_split(ended, built.lines.map(line => line.text), [])
-  prove every at, before in plain.decisions { follows_from(built.lines, built.decisions[at]) } by {
-    still_follows(plain.lines, built.lines, new_numbers, before, built.decisions[at])
-  }
-
-  proof comments_are_true(plain, built, new_numbers)
-  built
-}
-
-// Returns, for each line, the paths of the files that it decides.
-fn paths_by_line(built: IgnoreFile) -> List<List<Text>> {
-  claim result.size == built.lines.size
-  claim every at, found in result { found == paths_decided_by(built.decisions, at + 1) }
-
-  var paths = List<List<Text>>.filled(built.lines.size, [])
-  for done, decided in built.decisions {
-    invariant every at, found in paths {
-      found == paths_decided_by(built.decisions[..done], at + 1)
-    }
-
-    if decided.line_number is some(number) { paths[number - 1].push(decided.path) }
-  }
-
-  paths
-}
-
-fn agrees(files: [File], decisions: [Decision]) -> Bool {
-  decisions.size == files.size and every i, file in files {
-    decisions[i].path == file.path and decisions[i].fate == file.fate
-  }
-}
-
 // What both calls promise of their result, whatever is set.
 spec fn is_right(files: [File], must_stay: [Str], with_comments: Bool, built: IgnoreFile) -> Bool {
   // Each file gets its mark. This one holds because the call checks it, and would panic.
@@ -266,6 +120,12 @@ spec fn is_right(files: [File], must_stay: [Str], with_comments: Bool, built: Ig
     } else {
       not built.lines.any(line => is_added_comment(line))
     }
+}
+
+fn agrees(files: [File], decisions: [Decision]) -> Bool {
+  decisions.size == files.size and every i, file in files {
+    decisions[i].path == file.path and decisions[i].fate == file.fate
+  }
 }
 
 // Whether git would split the text into these lines, with these numbers, and each added line is a
