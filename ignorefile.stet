@@ -14,7 +14,7 @@ import ./src/comments { file_count, is_comment_for }
 import ./src/escaping { is_whole_line }
 import ./src/reading { reading }
 import ./src/required { is_ordinary }
-import ./src/settings { are_valid, by_folder, placeholders }
+import ./src/settings { SetFolders, are_valid }
 import ./src/tree { Tree, is_tree }
 
 pub type Fate = tree.Fate
@@ -93,16 +93,8 @@ pub fn build_with_settings(
 
   claim if succeeds { is_right(files, must_stay, with_comments, result) }
 
-  today = Tree.new(files)
-  set = by_folder(files, later_files)
-  listed = files + placeholders(today, set)
-  var marked = Tree.new(listed) catch _ { panic("no valid setting clashes with a file") }
-  prove every at in 0..files.size {
-    every added in files.size..listed.size { marked.file_ids[at] != marked.file_ids[added] }
-  }
-
-  marked.turn_into_folders(files.size)
-  build_for(files, marked, set, must_stay, with_comments)
+  set = SetFolders.new(files, later_files)
+  build_for(files, set.tree(), set.fates, must_stay, with_comments)
 }
 
 // What both calls promise of their result, whatever is set.

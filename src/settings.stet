@@ -1,6 +1,6 @@
 // Reads the caller's settings, which say what happens to files that are added to a folder later.
 
-import ./tree { Fate, File, Tree, is_plain, is_plain_path, root }
+import ./tree { BadTree, Fate, File, Tree, is_plain, is_plain_path, is_tree, root }
 
 // The folder is a path such as "mail/inbox", or is empty for the top of the tree. It needn't exist.
 pub data Setting { folder: Text, later: Fate }
@@ -18,8 +18,50 @@ BadSetting is Shown {
   }
 }
 
+// The caller's files and settings, once both have been checked.
+pub type SetFolders {
+  // What each folder is set to.
+  pub readonly fates: Map<Str, Fate>,
+  // The caller's files, and then a placeholder for each set folder that the tree lacks.
+  listed: List<File>,
+  file_count: Size,
+}
+  claim @file_count <= @listed.size and every at in 0..@file_count {
+    every added in @file_count..@listed.size { @listed[at].path != @listed[added].path }
+  }
+
+pub fn SetFolders.new(files: [File], settings: [Setting]) -> SetFolders fails BadTree | BadSetting {
+  from settings
+
+  claim (fails BadTree) == not is_tree(files)
+  claim (fails BadSetting) == (is_tree(files) and not are_valid(files, settings))
+
+  today = Tree.new(files)
+  fates = by_folder(files, settings)
+  SetFolders { fates, listed: files + placeholders(today, fates), file_count: files.size }
+}
+
+// Returns the files' tree with the set folders in it, since a line can only name an entry.
+//
+// This is the second time that the tree is built. The first showed which folders are missing, and
+// they can't be added to that one, because entries are numbered in the order of their paths. A tree
+// is made from files alone, so each goes in as a placeholder file, which then becomes a folder.
+pub fn SetFolders.tree(self) -> Tree {
+  claim every id in result.file_ids {
+    root < id < result.entries.size and not result.entries[id].is_folder
+  }
+
+  var tree = Tree.new(@listed) catch _ { panic("no valid setting clashes with a file") }
+  prove every at in 0..@file_count {
+    every added in @file_count..@listed.size { tree.file_ids[at] != tree.file_ids[added] }
+  }
+
+  tree.turn_into_folders(@file_count)
+  tree
+}
+
 // Returns what each folder is set to.
-pub fn by_folder(files: [File], settings: [Setting]) -> Map<Str, Fate> fails BadSetting {
+fn by_folder(files: [File], settings: [Setting]) -> Map<Str, Fate> fails BadSetting {
   from settings
 
   claim succeeds == are_valid(files, settings)
@@ -78,7 +120,7 @@ pub fn by_entry(tree: Tree, set: Map<Str, Fate>) -> List<Fate?> {
 // Returns a placeholder for each set folder that has to be added to the tree, so that lines can
 // name it. Those on the way down to another come with it. One that repeats the setting above it is
 // left out, so that it can't change the text.
-pub fn placeholders(tree: Tree, set: Map<Str, Fate>) -> List<File> {
+fn placeholders(tree: Tree, set: Map<Str, Fate>) -> List<File> {
   claim every file in result { set.has(file.path) }
 
   var known = Map<Str, Fate?>()
@@ -119,7 +161,7 @@ pub spec fn are_valid(files: [File], settings: [Setting]) -> Bool {
 }
 
 // Whether it's the top or a plain path, and isn't a file or below one.
-pub spec fn is_usable(files: [File], folder: [u8]) -> Bool {
+spec fn is_usable(files: [File], folder: [u8]) -> Bool {
   (folder.is_empty() or is_plain(folder))
     and every file in files { not is_at_or_below(folder, file.path) }
 }

@@ -38,11 +38,10 @@ test "a refusal says which folder is at fault" {
 // Returns each folder that a setting reaches, with a minus if it's one to ignore.
 fn reached(list: Str, settings: [Setting]) -> Text {
   files = marked(list)
-  set = by_folder(files, settings)
-  listed = files + placeholders(Tree.new(files), set)
-  var tree = Tree.new(listed), words = List<Text>()
-  tree.turn_into_folders(files.size)
-  for id, applying in by_entry(tree, set) {
+  set = SetFolders.new(files, settings)
+  tree = set.tree()
+  var words = List<Text>()
+  for id, applying in by_entry(tree, set.fates) {
     if tree.entries[id].is_folder and applying is some(fate) {
       words.push("{if fate == :kept { "+" } else { "-" }}/{tree.entries[id].path}")
     }
