@@ -3,6 +3,7 @@
 import ignorefile { File, IgnoreFile, build, build_with_settings }
 import random
 
+import ./checks { check_result }
 import ./model
 import ./samples { any_files, any_required, any_settings, contradicted_required }
 
@@ -24,20 +25,13 @@ fn expected_text(plain: IgnoreFile, files: [File]) -> Text {
   text
 }
 
-fn check_comments(built: IgnoreFile, plain: IgnoreFile, files: [File], required: [Str]) {
-  expect built.text == expected_text(plain, files)
-  expect built.decisions == model.decisions(built.text, files)
-  expect built.lines.map(line => line.text[..]) == built.text.lines()
-  expect every at, line in built.lines { line.number == at + 1 }
-  expect built.lines.filter(line => line.is_required).map(line => line.text[..]) == required
-}
-
 test "each broad line gets a true comment, and the patterns are the same" (seed: u32) {
   var rng = random.new(seed)
   files = any_files(edit rng)
   required = any_required(edit rng)
   built = build(files, required, with_comments: true)
-  check_comments(built, build(files, required), files, required)
+  check_result(built, files, required)
+  expect built.text == expected_text(build(files, required), files)
 }
 
 test "that holds with settings, and when the marks contradict the required lines" (seed: u32) {
@@ -46,7 +40,8 @@ test "that holds with settings, and when the marks contradict the required lines
   set = any_settings(edit rng, files)
   required = contradicted_required(edit rng, files)
   built = build_with_settings(files, set, required, with_comments: true)
-  check_comments(built, build_with_settings(files, set, required), files, required)
+  check_result(built, files, required)
+  expect built.text == expected_text(build_with_settings(files, set, required), files)
 }
 
 test "the order of the files doesn't change the comments, and nor do repeats" (seed: u32) {

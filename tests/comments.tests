@@ -2,16 +2,9 @@
 
 import ignorefile { File, Line, build, build_with_settings }
 
+import ./checks { lines_for }
 import ./model
 import ./samples { marked, settings }
-
-// Returns the list's lines, with comments. Its decisions have to count those among the lines.
-fn lines_for(list: Str, must_stay: [Str] = []) -> List<Text> {
-  files = marked(list)
-  built = build(files, must_stay, with_comments: true)
-  expect built.decisions == model.decisions(built.text, files)
-  built.lines.map(line => line.text)
-}
 
 const project = "+main.c +tests/run.c -tests/run.log -make.log -build/app"
 
@@ -35,22 +28,24 @@ test "comments are off unless they're asked for" {
 
 test "an exception gets a comment, and its files don't count for the line that it overrules" {
   kept = "+a.c +x/b.c +y/f.c +keep/1.log +keep/2.log +keep/3.log"
-  expect lines_for("{kept} -a.log -b.log -x/c.log -x/d.log -y/e.log")
+  expect lines_for("{kept} -a.log -b.log -x/c.log -x/d.log -y/e.log", with_comments: true)
     == ["# 5 files, such as a.log", "*.log", "# 3 files, such as keep/1.log", "!/keep/*.log"]
 }
 
 test "a required line gets no comment" {
-  expect lines_for("+a.c -a.o -b.o -out/1 -out/2", ["# objects", "*.o"])
+  files = "+a.c -a.o -b.o -out/1 -out/2"
+  expect lines_for(files, must_stay: ["# objects", "*.o"], with_comments: true)
     == ["# 2 files, such as out/1", "/out/", "# objects", "*.o"]
 }
 
 test "a line after the required ones gets a comment, unless it decides one file or none" {
-  expect lines_for("+a +out/keep -out/b -out/c", ["out/"])
+  expect lines_for("+a +out/keep -out/b -out/c", must_stay: ["out/"], with_comments: true)
     == ["out/", "!/out/", "# 2 files, such as out/b", "/out/*", "!/out/keep"]
 }
 
 test "a line that brings a folder back whole decides none of its files" {
-  expect lines_for("+vendor/a +vendor/b", ["vendor/"]) == ["vendor/", "!/vendor/"]
+  expect lines_for("+vendor/a +vendor/b", must_stay: ["vendor/"], with_comments: true)
+    == ["vendor/", "!/vendor/"]
 }
 
 test "comments work with settings, and a set folder doesn't count as a file" {
@@ -61,12 +56,13 @@ test "comments work with settings, and a set folder doesn't count as a file" {
 }
 
 test "an example's wildcards take no backslashes" {
-  expect lines_for("+a.c -cache/a.log -cache/[1].log -cache/b/c")
+  expect lines_for("+a.c -cache/a.log -cache/[1].log -cache/b/c", with_comments: true)
     == ["# 3 files, such as cache/[1].log", "/cache/"]
 }
 
 test "the example is the first by its whole path, and not name by name" {
-  expect lines_for("+a.c -out/a/1 -out/a.b -out/b") == ["# 3 files, such as out/a.b", "/out/"]
+  expect lines_for("+a.c -out/a/1 -out/a.b -out/b", with_comments: true)
+    == ["# 3 files, such as out/a.b", "/out/"]
 }
 
 test "a line feed in an example doesn't start a pattern" {
@@ -89,6 +85,6 @@ test "a pattern, unlike its comment, has the carriage return itself" {
 }
 
 test "a saved list's comments stay as they are, like any required line" {
-  saved = lines_for("+a.c -out/1 -out/2")
-  expect lines_for("+a.c -out/0 -out/1 -out/2", saved) == saved
+  saved = lines_for("+a.c -out/1 -out/2", with_comments: true)
+  expect lines_for("+a.c -out/0 -out/1 -out/2", must_stay: saved, with_comments: true) == saved
 }

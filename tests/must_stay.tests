@@ -3,83 +3,76 @@
 import ignorefile { File, build }
 import random
 
+import ./checks { lines_for }
 import ./model
 import ./promise { promise_for }
-import ./samples { any_files, contradicted_required, every_marking, later_paths, marked }
-
-// Returns the list's lines. It has to give the files their marks, and the later files theirs.
-fn lines_for(must_stay: [Str], list: Str, later: Str) -> List<Text> {
-  files = marked(list)
-  built = build(files, must_stay)
-  all_files = files + marked(later)
-  expect model.decisions(built.text, all_files).map(decision => (decision.path, decision.fate))
-    == all_files.map(file => (file.path, file.fate))
-
-  built.lines.map(line => line.text)
-}
+import ./samples { any_files, contradicted_required, every_marking, later_paths }
 
 test "keeping two keys lets in no other" {
-  expect lines_for(["*.key"], "+a.c +t/a.key +t/b.key -prod.key", later: "-t/real.key")
+  expect lines_for("+a.c +t/a.key +t/b.key -prod.key", later: "-t/real.key", must_stay: ["*.key"])
     == ["*.key", "!/t/a.key", "!/t/b.key"]
 }
 
 test "overruling one required line doesn't undo another" {
-  expect lines_for(["*.pem", "secret.*"], "+a/x.pem +a/y.pem", later: "-a/secret.pem -a/z.pem")
+  later = "-a/secret.pem -a/z.pem"
+  expect lines_for("+a/x.pem +a/y.pem", later, must_stay: ["*.pem", "secret.*"])
     == ["*.pem", "secret.*", "!/a/x.pem", "!/a/y.pem"]
 }
 
 test "a broad exception can be one of the required lines" {
-  expect lines_for(["*.key", "!/t/*.key"], "+t/a.key +t/b.key -a.key", later: "+t/c.key -c.key")
+  later = "+t/c.key -c.key"
+  expect lines_for("+t/a.key +t/b.key -a.key", later, must_stay: ["*.key", "!/t/*.key"])
     == ["*.key", "!/t/*.key"]
 }
 
 test "a folder that's brought back for one file lets in no other" {
   later = "-out/new.o -out/sub/x +new.c"
-  expect lines_for(["out/"], "+a +out/keep -out/b -out/c", later)
+  expect lines_for("+a +out/keep -out/b -out/c", later, must_stay: ["out/"])
     == ["out/", "!/out/", "/out/*", "!/out/keep"]
 }
 
 test "nor do the folders on the way down to that file" {
   files = "+a.js +node_modules/x/patch.js -node_modules/x/i.js -node_modules/y/i.js"
   later = "-node_modules/x/new.js -node_modules/w/package.json"
-  expect lines_for(["node_modules/"], files, later).size <= 6
+  expect lines_for(files, later, must_stay: ["node_modules/"]).size <= 6
 }
 
 test "a folder of kept files comes back whole, and its neighbors don't" {
   files = "+vendor/mine/a.c +vendor/mine/lib/b.c -vendor/other/c.c"
   later = "+vendor/mine/new.c -vendor/mine/new.key -vendor/new.c -vendor/third/d.c"
-  expect lines_for(["vendor/", "*.key"], files, later)
+  expect lines_for(files, later, must_stay: ["vendor/", "*.key"])
     == ["vendor/", "*.key", "!/vendor/", "/vendor/*", "!/vendor/mine/"]
 }
 
 test "a required exception doesn't start to work in a folder that's brought back" {
-  expect lines_for(["out/", "!*.md"], "+out/keep -out/b", later: "-out/notes.md")
+  expect lines_for("+out/keep -out/b", later: "-out/notes.md", must_stay: ["out/", "!*.md"])
     == ["out/", "!*.md", "!/out/", "/out/*", "!/out/keep"]
 }
 
 test "a folder is fenced even if its ignored files are all matched already" {
-  expect lines_for(["out/", "*.o"], "+out/keep -out/b.o", later: "-out/new")
+  expect lines_for("+out/keep -out/b.o", later: "-out/new", must_stay: ["out/", "*.o"])
     == ["out/", "*.o", "!/out/", "/out/*", "!/out/keep"]
 }
 
 test "a required line that ignores every name in a folder is fence enough" {
   pattern = each("/out/**", "/out/**/*", "*")
-  lines = lines_for([pattern], "+out/x/keep -out/x/b", later: "-out/x/new -out/x/sub/new")
+  later = "-out/x/new -out/x/sub/new"
+  lines = lines_for("+out/x/keep -out/x/b", later, must_stay: [pattern])
   expect lines.filter(line => not line.starts_with("!")) == [pattern]
 }
 
 test "it isn't if an exception follows it, or if it's only for folders or for the level above" {
-  required = each("/out/** !*.md", "/out/**/", "/out/*")
-  lines = lines_for(required.words().list(), "+out/x/keep -out/x/y/b", later: "-out/x/notes.md")
+  required = each("/out/** !*.md", "/out/**/", "/out/*").words().list()
+  lines = lines_for("+out/x/keep -out/x/y/b", later: "-out/x/notes.md", must_stay: required)
   expect lines.has("/out/x/*")
 }
 
 test "nor if it has three stars, or a space at its end" {
   files = "+out/x/keep -out/x/b"
-  expect lines_for(["/out/**"], files, later: "-out/x/new")
+  expect lines_for(files, later: "-out/x/new", must_stay: ["/out/**"])
     == ["/out/**", "!/out/x/", "!/out/x/keep"]
   pattern = each("/out/***", "/out/** ")
-  expect lines_for([pattern], files, later: "-out/x/new")
+  expect lines_for(files, later: "-out/x/new", must_stay: [pattern])
     == [pattern, "!/out/x/", "/out/x/*", "!/out/x/keep"]
 }
 
@@ -92,12 +85,12 @@ test "nor if a later line that starts the same way matches all that's in the fol
 test "a large folder of kept files takes one line" {
   music = List.filled_by(5000, n => "+Music/album{n % 50}/{n}.mp3").join(" ")
   files = "+Documents/tax.pdf {music} -Videos/film.mkv"
-  expect lines_for(["/*/", "!/Documents/"], files, later: "+Music/new/1.mp3 -Games/a")
+  expect lines_for(files, later: "+Music/new/1.mp3 -Games/a", must_stay: ["/*/", "!/Documents/"])
     == ["/*/", "!/Documents/", "!/Music/"]
 }
 
 test "a folder with no kept file is excluded, even if a required exception is for a later one" {
-  expect lines_for(["!/build/.keep"], "+a -build/1 -build/2", later: "-build/.keep")
+  expect lines_for("+a -build/1 -build/2", later: "-build/.keep", must_stay: ["!/build/.keep"])
     == ["/build/", "!/build/.keep"]
 }
 

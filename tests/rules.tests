@@ -4,27 +4,20 @@ import ignorefile { File, Line, build }
 import random
 
 import ../src/escaping { escape, escape_ends }
-import ./samples { any_files, any_required, contradicted_required, every_marking }
+import ./checks { check_result, fates_by }
 import ./model { folders_above, marks_in }
 import ./promise { is_shut_out }
-
-fn is_exact(text: Str, files: [File]) -> Bool {
-  model.decisions(text, files).map(decision => decision.fate) == files.map(file => file.fate)
-}
+import ./samples { any_files, any_required, contradicted_required, every_marking }
 
 fn check_rules(files: [File], required: [Str]) {
   built = build(files, required)
-  expect is_exact(built.text, files)
-  expect built.decisions == model.decisions(built.text, files)
-  expect built.lines.map(line => line.text[..]) == built.text.lines()
-  expect every at, line in built.lines { line.number == at + 1 }
-  expect built.lines.filter(line => line.is_required).map(line => line.text[..]) == required
+  check_result(built, files, required)
   fences = fences_for(files, required)
   for at, line in built.lines {
     if fences.has(line.text) and built.lines[..at].any(earlier => earlier.is_required) { continue }
 
     others = built.lines.filter(other => other.number != at + 1).map(other => other.text)
-    expect line.is_required or not is_exact(others.join("\n"), files)
+    expect line.is_required or fates_by(others.join("\n"), files) != files
   }
 
   check_ending(files, built.lines, fences)

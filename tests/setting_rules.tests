@@ -3,7 +3,7 @@
 import ignorefile { File, IgnoreFile, Setting, build, build_with_settings }
 import random
 
-import ./model
+import ./checks { check_result, fates_by }
 import ./promise { is_shut_out, promised_fate, setting_for }
 import ./samples {
   any_files, any_required, any_settings, can_be_added, contradicted_required, every_marking,
@@ -13,16 +13,6 @@ import ./samples {
 // Returns the later files that are promised a fate, each marked with it.
 fn promised(later: [Text], set: [Setting], required: [Str], files: [File]) -> List<File> {
   later.filter_map(path => File { path, fate: try promised_fate(path, set, required, files) })
-}
-
-fn fates_by(text: Str, files: [File]) -> List<File> {
-  model.decisions(text, files).map(decision => File { path: decision.path, fate: decision.fate })
-}
-
-fn check_fates(built: IgnoreFile, files: [File], required: [Str], later: [File]) {
-  expect fates_by(built.text, files + later) == files + later
-  expect built.decisions == model.decisions(built.text, files)
-  expect built.lines.filter(line => line.is_required).map(line => line.text[..]) == required
 }
 
 test "each file gets its mark, and each later file what it's promised" (
@@ -40,7 +30,7 @@ test "each file gets its mark, and each later file what it's promised" (
 
   required = patterns.map(pattern => pattern[..])
   later = promised(later_paths(edit rng, files, 100, set), set, required, files)
-  check_fates(build_with_settings(files, set, required), files, required, later)
+  check_result(build_with_settings(files, set, required), files, required, later)
 }
 
 // Returns some later files that no setting reaches.
@@ -160,7 +150,7 @@ test "with no required lines, each line is needed by a file or a later one" (see
   names = plain_names + ["new", "new.", "new.c", "new.o", "new.min.c"]
   later = promised(paths_with(names, files, set), set, [], files)
   built = build_with_settings(files, set)
-  check_fates(built, files, [], later)
+  check_result(built, files, [], later)
   check_length(built, files + later)
 }
 
@@ -171,7 +161,7 @@ test "the rules hold for every marking of a small tree, with plain required line
   for files in every_marking(["a.o", "x/b.o", "x/y/c"]) {
     later = promised(paths_with(["new", "new.o", "y", "z"], files, set), set, required, files)
     built = build_with_settings(files, set, required)
-    check_fates(built, files, required, later)
+    check_result(built, files, required, later)
     check_length(built, files + later)
   }
 }
