@@ -4,55 +4,24 @@
 import ignorefile { Fate, File, Setting }
 import random
 
-import ../tests/model
-import ../tests/samples { marked, marked_by, places_in, project_paths }
+import ../tests/samples {
+  any_fate, by_turns, marked_at_random, marked_by, numbered, places_in, project_paths, repeated,
+}
+import ../tests/timing { is_quick, is_within }
 
-fn is_within(
+// Adds three folders with the same 33,000 names, of which every other one is ignored. Going through
+// their lines for each setting would be slow.
+fn is_quick_beside_copies(
   max_lines: Int,
   name: Str,
-  files: [File],
-  settings: [Setting],
-  must_stay: [Str] = [],
+  others: [File],
+  folders: [Text],
+  later: Fate,
 ) -> Bool {
-  start = Clock.monotonic()
-  built = ignorefile.build_with_settings(files, settings, must_stay) catch e {
-    panic("{name} was refused: {e}")
-  }
-
-  time = Clock.monotonic() - start
-  Console.print("{name}: {built.lines.size} lines in {time}")
-  built.lines.size <= max_lines and time < 60s
-}
-
-// Returns three folders with the same 33,000 names, of which every other one is ignored.
-fn copies() -> List<File> {
-  ["a", "b", "c"].flat_map(folder => List.filled_by(33_000, n => {
-    File { path: "{folder}/IMG_{n}.jpg", fate: if n % 2 == 1 { :ignored } else { :kept } }
-  }))
-}
-
-// The limit is loose for the sake of busy machines, but going through the copies' lines for each
-// setting takes far longer still.
-fn is_quick(name: Str, files: [File], settings: [Setting], max_lines: Int) -> Bool {
-  start = Clock.monotonic()
-  _ = ignorefile.build(files) catch e { panic("{name} was refused: {e}") }
-  middle = Clock.monotonic()
-  built = ignorefile.build_with_settings(files, settings) catch e {
-    panic("{name} was refused: {e}")
-  }
-
-  time = Clock.monotonic() - middle
-  Console.print("{name}: {built.lines.size} lines in {time}, or {middle - start} with no settings")
-  later = File { path: "{settings[7].folder}/IMG_1.jpg", fate: settings[7].later }
-  built.lines.size <= max_lines
-    and model.decisions(built.text, [later])[0].fate == later.fate
-    and time < (middle - start) * 10 + 3s
-}
-
-fn is_quick_beside_copies() -> Bool {
-  small = List.filled_by(10_000, n => File { path: "u{n}/a.txt", fate: :kept })
-  settings = List.filled_by(10_000, n => Setting { folder: "u{n}", later: :kept })
-  is_quick("10,000 settings beside copies", copies() + small, settings, 26_500)
+  copies = ["a", "b", "c"].flat_map(folder => by_turns(numbered(33_000, "{folder}/IMG_%.jpg")))
+  settings = folders.map(folder => Setting { folder, later })
+  added = File { path: "{folders[7]}/IMG_1.jpg", fate: later }
+  is_quick(max_lines, name, copies + others, settings, later: [added])
 }
 
 // What may be beside each of 4,000 set folders, with its number in place of the %: nothing, files
@@ -67,26 +36,22 @@ const neighbors: List<Text> = [
 fn is_quick_wherever_set() -> Bool {
   var results = List<Bool>()
   for list in neighbors {
-    files =
-      copies() + List.filled_by(4000, n => marked(list.replace("%", "{n}"))).flat_map(own => own)
+    files = repeated(4000, list)
+    folders = numbered(4000, "u%/set")
     for later in Fate.all {
-      settings = List.filled_by(4000, n => Setting { folder: "u{n}/set", later })
-      results.push(is_quick("{later.name} beside {list}", files, settings, 16_500 + 3 * 4000))
+      name = "{later.name} beside {list}"
+      results.push(is_quick_beside_copies(16_500 + 3 * 4000, name, files, folders, later))
     }
   }
 
   results.all(is_ok => is_ok)
 }
 
-fn any_fate(edit rng: random.Rng) -> Fate {
-  if rng.chance(0.5) { :ignored } else { :kept }
-}
-
 fn main() -> u8 {
   var rng = random.new(1)
   paths = project_paths(edit rng, 100_000)
   project = marked_by("*.o\n*.log\n.env\ncache/", paths)
-  at_random = paths.map(path => File { path, fate: any_fate(edit rng) })
+  at_random = marked_at_random(edit rng, paths)
   scattered = rng.sample(places_in(project, [])[1..], 1000).map(place => {
     Setting {
       folder: place + if rng.chance(0.5) { "new" } else { "lib" },
@@ -97,14 +62,15 @@ fn main() -> u8 {
   backup = [Setting { folder: "", later: :kept }] + scattered
   package = [Setting { folder: "", later: :ignored }] + scattered
   saved = ignorefile.build_with_settings(at_random, package).text.lines().map(line => copy line)
-  sparse = List.filled_by(100_000, n => File { path: "p{n}/a{n}.c", fate: any_fate(edit rng) })
-  some_sparse = List.filled_by(1000, n => Setting { folder: "p{n}", later: any_fate(edit rng) })
-  exceptions = List.filled_by(20_000, n => "!**/p{n}/a{n}.c")
+  sparse = marked_at_random(edit rng, numbered(100_000, "p%/a%.c"))
+  some_sparse = numbered(1000, "p%").map(folder => Setting { folder, later: any_fate(edit rng) })
+  exceptions = numbered(20_000, "!**/p%/a%.c")
   deep = marked_by("ignored", ["kept", "ignored"].map(name => "a/".repeat(2000) + name))
   nested = List.filled_by(1000, n => {
     Setting { folder: "a/".repeat(2 * n) + "a", later: if n % 2 == 0 { :kept } else { :ignored } }
   })
 
+  small = repeated(10_000, "+u%/a.txt")
   results = [
     is_within(10_000, "a backup", project, backup, ["*.o", "!*.md"]),
     is_within(25_000, "a package", project, package),
@@ -114,7 +80,7 @@ fn main() -> u8 {
     is_within(52_000, "a folder for each file", sparse, some_sparse),
     is_within(72_000, "20,000 required exceptions", sparse, some_sparse, exceptions),
     is_within(2000, "2,000 nested folders", deep, nested),
-    is_quick_beside_copies(),
+    is_quick_beside_copies(26_500, "10,000 settings", small, numbered(10_000, "u%"), :kept),
     is_quick_wherever_set(),
   ]
 

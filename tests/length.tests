@@ -1,9 +1,9 @@
 // Checks that the lists are short, by marking a tree with a list that a person might have written.
 
-import ignorefile { File, build }
+import ignorefile { build }
 import random
 
-import ./samples { marked, marked_by, pick, project_paths, sparse_paths }
+import ./samples { marked, marked_by, pick, project_paths, repeated, sparse_paths }
 
 const single_lines: List<Text> = [
   "*.o", "*.js", "*.min.js", ".env", "cache/", "/build/", "/src/*.c", "/src/*/", "/lib/**/*.png",
@@ -44,11 +44,6 @@ test "what up to three lines can say takes no more, however many folders they em
   var rng = random.new(each(0..10))
   files = marked_by(handwritten.join("\n"), sparse_paths(edit rng, 300))
   expect build(files).lines.size <= handwritten.size
-}
-
-// Reads a list as `marked` does, once for each number below `count` in place of the %.
-fn repeated(count: Size, list: Str) -> List<File> {
-  List.filled_by(count, n => marked(list.replace("%", "{n}"))).flat_map(files => files)
 }
 
 test "a shared name is used even if another choice has its extension" {

@@ -169,6 +169,32 @@ pub fn marked(list: Str) -> List<File> {
   })
 }
 
+// Returns the text once for each number below `count`, with that number in place of each %.
+pub fn numbered(count: Size, text: Str) -> List<Text> {
+  List.filled_by(count, n => text.replace("%", "{n}"))
+}
+
+// Reads each numbered copy of a list, as `marked` does.
+pub fn repeated(count: Size, list: Str) -> List<File> {
+  numbered(count, list).flat_map(each_list => marked(each_list))
+}
+
+// Keeps the first path, ignores the second, and so on.
+pub fn by_turns(paths: [Text]) -> List<File> {
+  List.filled_by(paths.size, at => File {
+    path: paths[at],
+    fate: if at % 2 == 0 { :kept } else { :ignored },
+  })
+}
+
+pub fn any_fate(edit rng: random.Rng) -> Fate {
+  if rng.chance(0.5) { :ignored } else { :kept }
+}
+
+pub fn marked_at_random(edit rng: random.Rng, paths: [Text]) -> List<File> {
+  paths.map(path => File { path, fate: any_fate(edit rng) })
+}
+
 // Reads a list such as "+ -tmp", which sets the top to keep later files, and tmp to ignore them.
 pub fn settings(list: Str) -> List<Setting> {
   marked(list).map(item => Setting { folder: item.path, later: item.fate })
