@@ -121,6 +121,8 @@ fn is_one_line(pattern: Str) -> Bool {
 fn has_ambiguous_stars(line: Str) -> Bool {
   claim if result { has_stray_stars(line) }
 
+  if not line.contains("**") { return false }
+
   pattern = Syntax.of(line).pattern
   if pattern.is_empty() { return false }
   if line.contains(`**\/`) { return true }
