@@ -28,7 +28,7 @@ pub fn best_draft(tree: Tree, outlook: Outlook, ending: Draft) -> Draft {
 }
 
 // Each set folder that a line such as `*.log` spills into may need another line to undo it, so the
-// list can be shorter if they're all left alone.
+// list can be shorter if they're all left alone. If the top is set, no such line is planned.
 fn ways_to_shelter(outlook: Outlook) -> List<List<EntryId>> {
   open = outlook.open_folders
   if open.is_empty() or open[0] == root { [[]] } else { [open, []] }
