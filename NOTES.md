@@ -27,13 +27,14 @@
    feed or carriage return in it.
 
 ## Other rules
-- Between lists of one length and as many exceptions, the one with narrower lines is usually
-  preferred: `/src/*.o` and not `*.o`, if all those files are in src.
+- Between lists that are otherwise as good, the one with narrower lines is usually preferred:
+  `/src/*.o` and not `*.o`, if all those files are in src.
 - A line that overrules a required exception names both a place and an extension or a name, as
   `/drafts/*.md` does. It's never `*.md` or `/drafts/*`, even if that's shorter.
 - A partly kept folder that's brought back gets a line such as `/out/*`, unless a required line
   whose last name is just `*` or `**` already ignores all of it, with no required exception after
-  that. `/out/***` doesn't count, and nor does a line with spaces at its end.
+  that. `/out/***` doesn't count, and nor does a line with spaces at its end. One may also be missed
+  if a later required line, such as `out/?*`, matches all that's in the folder today.
 - For a setting, any required pattern whose last name is all stars counts as matching every later
   name in a folder, and no other does. So `/tmp/*` and `tmp/***` make a setting's `/tmp/` needless,
   but `/tmp/?*` doesn't, and nor does `/tmp/*` if it's followed by `!a` and then `a`.
@@ -41,7 +42,8 @@
   setting reaches. The lines for set folders follow those for such files.
 - Set folders never count toward a wider line that ignores, even if that makes the list longer:
   `*.o`, `/Downloads/` and `/Trash/`, where `/*/` and `/a.o` would also give today's files their
-  marks. Those that stay open may share an exception, such as `!/*/` after a `/*` for other files.
+  marks. A wider line for other files may still cover one. Those that stay open may share an
+  exception, such as `!/*/` after a `/*` for other files.
 - If a call has more than one fault, a bad tree is reported first, and then a bad setting.
 - A file may be listed twice with the same mark, and gets a decision each time. A comment counts it
   once.
@@ -49,3 +51,10 @@
 - In a pattern, a line feed in a name is written as a set in brackets, with control characters in
   it, since gitignore has no escape for it. That's so even in an exception that names one file. The
   set matches no other character, though it does match some bytes that are never in UTF-8.
+- A required pattern with `[:space:]` is only refused if a name in the tree has a vertical tab or a
+  form feed, since git and its manual differ on just those.
+- A setting's folder is a path, and never a pattern.
+- A comment counts the files that its line keeps or ignores, including those in a folder that it
+  excludes. Its example is the first of their paths, byte by byte, with no escapes for wildcards. A
+  line feed there is written as `\n` and a carriage return as `\r`, which looks the same as a name
+  with a backslash and that letter. An added comment isn't marked as required.
