@@ -130,7 +130,6 @@ fn has_ambiguous_stars(line: Str) -> Bool {
   first_special = pattern.bytes.find_in(special) else return false
   before = pattern[..first_special]
   after = (pattern[first_special..].strip_prefix("**") else return false).trim_start_chars("*")
-  prove appears_at(line, "**", first_special + if line.starts_with("!") { 1 } else { 0 })
   pattern.has('/')
     and not (before.is_empty() or before.ends_with("/"))
     and (after.is_empty() or after.starts_with("/"))

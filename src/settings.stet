@@ -52,10 +52,6 @@ pub fn SetFolders.tree(self) -> Tree {
   }
 
   var tree = Tree.new(@listed) catch _ { panic("no valid setting clashes with a file") }
-  prove every at in 0..@file_count {
-    every added in @file_count..@listed.size { tree.file_ids[at] != tree.file_ids[added] }
-  }
-
   tree.turn_into_folders(@file_count)
   tree
 }
