@@ -1,6 +1,5 @@
 // What the lines for one pattern can do to the files and folders that it matches, and their cost.
 
-import arrays
 import ./patterns { Pattern, Rule }
 import ./tree { Fate }
 
@@ -49,9 +48,19 @@ pub fn Effect.then(self, later: Effect) -> Effect {
 pub fn followed_by(earlier: EffectId, later: EffectId) -> EffectId { combined[earlier][later] }
 
 // The planner's innermost loop looks these up.
-const combined = arrays.map(effects, earlier => arrays.map(effects, later => {
-  EffectId(effects.find(earlier.then(later)) else panic("every combination is listed"))
-}))
+const combined = combinations()
+
+fn combinations() -> [[EffectId; effects.size]; effects.size] {
+  var found = [[no_effect; effects.size]; effects.size]
+  for row, earlier in effects {
+    for column, later in effects {
+      found[row][column] =
+        effects.find(earlier.then(later)) else panic("every combination is listed")
+    }
+  }
+
+  found
+}
 
 // Returns the effect whose lines cost the least together with what's left to do after them, and
 // that total. `cost_after` returns none for an effect that won't do. On a tie, the earlier effect
